@@ -1,0 +1,75 @@
+const band_header = "name,center_hz,width_octaves,step_db,min_step,max_step\n"
+const curve_header = "hz,base_db,target_db,ceiling_db\n"
+
+fn bands_problem(rows: Str) -> Text {
+  _ = read_bands(band_header + rows) catch e { return e.message }
+  "accepted"
+}
+
+fn curve_problem(text: Str) -> Text {
+  _ = read_curve(text) catch e { return e.message }
+  "accepted"
+}
+
+test "bands are read, and put in order of pitch" {
+  expect read_bands(band_header + "high,4000,0.5,2,0,6\nlow, 31.5, 1, 1.5, -4, 8\n") == [
+    Band {
+      name: "low",
+      center_hz: 31.5,
+      width_octaves: 1,
+      step_db: 1.5,
+      min_step: -4,
+      max_step: 8,
+    },
+    Band {
+      name: "high",
+      center_hz: 4000,
+      width_octaves: 0.5,
+      step_db: 2,
+      min_step: 0,
+      max_step: 6,
+    },
+  ]
+}
+
+test "a curve's columns are found by name, and a pitch may be measured twice" {
+  text = "ceiling_db,target_db,note,base_db,hz\n40,20,,5,2000\n41,-3.25,,6,500\n42,21,again,7,2000"
+  expect read_curve(text) == [
+    Pitch { hz: 500, base_db: 6, target_db: -3.25, ceiling_db: 41 },
+    Pitch { hz: 2000, base_db: 5, target_db: 20, ceiling_db: 40 },
+    Pitch { hz: 2000, base_db: 7, target_db: 21, ceiling_db: 42 },
+  ]
+}
+
+test "a band that makes no sense is refused" {
+  expect bands_problem("") == "there are no bands"
+  expect bands_problem("a,0,1,1,0,1") == "center_hz: must be above 0, on line 2"
+  expect bands_problem("a,500,0,1,0,1") == "width_octaves: must be above 0, on line 2"
+  expect bands_problem("a,500,1,0,0,1") == "step_db: must be above 0 and at most 200 dB, on line 2"
+  expect bands_problem("a,500,1,1,2,1") == "min_step is above max_step, on line 2"
+  expect bands_problem("a,500,1,1,0,1.5") == "max_step: must be a whole number, on line 2"
+  expect bands_problem("a,500,1,2,0,9223372036854775807")
+    == "max_step: must be from -20000 to 20000, on line 2"
+}
+
+test "a control may reach 200 dB either way, and no further" {
+  expect bands_problem("a,500,1,2,-100,100") == "accepted"
+  expect bands_problem(each("a,500,1,2,0,101", "a,500,1,2,-101,0"))
+    == "the control's range must be within -200 to 200 dB, on line 2"
+}
+
+test "a curve that makes no sense is refused" {
+  expect curve_problem(curve_header) == "there are no measured pitches"
+  expect curve_problem(curve_header + "500,0,0,200.01")
+    == "ceiling_db: must be from -200 to 200 dB, on line 2"
+  expect curve_problem(curve_header + "500,0,NaN,30")
+    == "target_db: must be a number with at most 2 decimal places, on line 2"
+}
+
+// Either guess could let the real response pass the real ceiling.
+test "a ceiling isn't rounded, and a missing base gain isn't taken for 0" {
+  expect curve_problem(curve_header + "500,0,0,30.005")
+    == "ceiling_db: must be a number with at most 2 decimal places, on line 2"
+  expect curve_problem("hz,target_db,ceiling_db\n1,2,3")
+    == "base_db: there's no column with this name, on line 1"
+}
