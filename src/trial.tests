@@ -1,0 +1,23 @@
+import ./helpers { band_at, pitch_at }
+
+const example = Device {
+  bands: [band_at(1000, -8, 8)],
+  curve: [pitch_at(500, 5), pitch_at(1000, 4, ceiling_db: 6)],
+}
+
+test "the worst error may be on either side of the target" {
+  expect Trial.run(example, [4]).worst_error(example.curve) == 3
+  expect Trial.run(example, [8]).worst_error(example.curve) == 4
+}
+
+test "a response may touch the ceiling, but not pass it" {
+  expect Trial.run(example, [6]).is_valid(example)
+  expect not Trial.run(example, [7]).is_valid(example)
+  expect Trial.run(example, [7]).first_whistle(example.curve) == 1
+}
+
+test "a step outside its control's range isn't valid" {
+  expect Trial.run(example, [-8]).is_valid(example)
+  expect not Trial.run(example, [-9]).is_valid(example)
+  expect not Trial.run(example, [9]).is_in_range(example.bands)
+}
