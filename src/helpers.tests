@@ -1,5 +1,5 @@
 // Devices for the other tests.
-import ./device { Band, Frequency, Level, Pitch, Step }
+import ./device { Band, Decibels, Device, Frequency, Hertz, Level, Octaves, Pitch, Step }
 
 // A band that's two octaves wide, with steps of 1 dB.
 pub fn band_at(hz: Frequency, min_step: Step = -12, max_step: Step = 12) -> Band {
@@ -15,4 +15,68 @@ pub fn band_at(hz: Frequency, min_step: Step = -12, max_step: Step = 12) -> Band
 
 pub fn pitch_at(hz: Frequency, target_db: Level = 0, ceiling_db: Level = 100) -> Pitch {
   Pitch { hz, base_db: 0, target_db, ceiling_db }
+}
+
+// Generated devices are built from these. They're small enough to try every setting, and their
+// bands are close enough to overlap, coincide, and compete with the ceiling.
+type Semitones = Int where 0 <= it <= 36
+type HalfDecibels = Int where -24 <= it <= 24
+
+pub data BandSketch {
+  center: Semitones,
+  quarter_octaves: Int where 1 <= it <= 12,
+  half_decibels_a_step: Int where 1 <= it <= 6,
+  min_step: Int where -4 <= it <= 1,
+  steps_above_min: Int where 0 <= it <= 5,
+}
+
+pub data PitchSketch {
+  pitch: Semitones,
+  base: Int where -300 <= it <= 300,
+  target: HalfDecibels,
+  ceiling: Int where -8 <= it <= 40,
+}
+
+pub data Sketch {
+  bands: List<BandSketch> where 1 <= it.size <= 5,
+  curve: List<PitchSketch> where 1 <= it.size <= 10,
+}
+
+fn hz_above_500(semitones: Int) -> Frequency {
+  Hertz.from_float(500.0 * F64(2).pow(F64(semitones) / 12.0), :half_even) else panic("it's small")
+}
+
+pub fn Sketch.device(self) -> Device {
+  Device {
+    bands: @bands
+      .map(band => Band {
+        name: "b{band.center}",
+        center_hz: hz_above_500(band.center),
+        width_octaves: Octaves.units(250 * band.quarter_octaves),
+        step_db: Decibels.units(50 * band.half_decibels_a_step),
+        min_step: band.min_step,
+        max_step: band.min_step + band.steps_above_min,
+      })
+      .sorted_by(band => band.center_hz),
+    curve: @curve.map(pitch => Pitch {
+      hz: hz_above_500(pitch.pitch),
+      base_db: Decibels.units(pitch.base),
+      target_db: Decibels.units(50 * pitch.target),
+      ceiling_db: Decibels.units(50 * pitch.ceiling),
+    }),
+  }
+}
+
+pub fn every_setting(bands: [Band]) -> List<List<Step>> {
+  var settings: List<List<Step>> = [[]]
+  for band in bands {
+    var longer = List<List<Step>>()
+    for setting in settings {
+      for step in band.min_step..=band.max_step { longer.push(setting + [step]) }
+    }
+
+    settings = longer
+  }
+
+  settings
 }
