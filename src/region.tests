@@ -1,0 +1,50 @@
+import ./helpers { Sketch, band_at, every_setting, pitch_at }
+import ./device { Device }
+
+fn whole_range(device: Device, gains: Gains) -> Region {
+  var region = Region.of(gains, device.bands.map(band => band.min_step))
+  for i, band in device.bands { region.set_high(gains, i, band.max_step) }
+  region
+}
+
+fn Region.has(self, steps: [Step]) -> Bool {
+  for band, step in steps {
+    if step < @low[band] or step > @high[band] { return false }
+  }
+
+  true
+}
+
+test "the target, the ceiling and the other bands all narrow a band's range" {
+  device = Device {
+    bands: [band_at(1000), band_at(1000, 0, 2)],
+    curve: [pitch_at(1000, 5, ceiling_db: 6)],
+  }
+
+  gains = Gains.measure(device)
+  var region = whole_range(device, gains)
+  expect region.narrow(gains, 200)
+  expect region.low == [1, 0] and region.high == [6, 2]
+}
+
+test "narrowing keeps every setting that's good enough" (sketch: Sketch) {
+  device = sketch.device()
+  gains = Gains.measure(device)
+  for steps in every_setting(device.bands) {
+    errors = gains.errors(steps)
+    var is_safe = true, worst = 0
+    for at, error in errors {
+      is_safe = is_safe and error <= gains.ceiling_errors[at]
+      worst = max(worst, error.abs())
+    }
+
+    var alone = Region.of(gains, steps), region = whole_range(device, gains)
+    expect alone.best_case() == Score { worst, squares: errors.sum(error => i128(error * error)) }
+    expect alone.narrow(gains, worst) == is_safe
+    expect not alone.narrow(gains, worst - 1)
+    if is_safe {
+      expect region.narrow(gains, worst) and region.has(steps)
+      expect region.best_case() <= alone.best_case()
+    }
+  }
+}
