@@ -91,8 +91,9 @@ fn first_step_where(low: Step, high: Step, passes: fn(Step) -> Bool) -> Int {
 pub fn Region.narrow(edit self, gains: Gains, max_error: Int) -> Bool {
   loop {
     for at, low_error in @low_errors {
-      if low_error > min(max_error, gains.ceiling_errors[at]) { return false }
-      if @high_errors[at] < -max_error { return false }
+      quietest = max(low_error, -max_error)
+      loudest = min(@high_errors[at], min(max_error, gains.ceiling_errors[at]))
+      if quietest > loudest { return false }
     }
 
     var has_shrunk = false

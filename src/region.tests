@@ -48,3 +48,15 @@ test "narrowing keeps every setting that's good enough" (sketch: Sketch) {
     }
   }
 }
+
+test "a ceiling that's too far below the target rules out a region at once" {
+  device = Device {
+    bands: [band_at(1000), band_at(1000)],
+    curve: [pitch_at(1000, 5, ceiling_db: 3)],
+  }
+
+  gains = Gains.measure(device)
+  var region = whole_range(device, gains)
+  expect region.narrow(gains, 200)
+  expect not region.narrow(gains, 199)
+}
