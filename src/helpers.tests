@@ -1,5 +1,6 @@
 // Devices for the other tests.
 import ./device { Band, Decibels, Device, Frequency, Hertz, Level, Octaves, Pitch, Step }
+import ./old_module { OldModule }
 
 // A band that's two octaves wide, with steps of 1 dB.
 pub fn band_at(hz: Frequency, min_step: Step = -12, max_step: Step = 12) -> Band {
@@ -79,4 +80,23 @@ pub fn every_setting(bands: [Band]) -> List<List<Step>> {
   }
 
   settings
+}
+
+// The plain way to judge a setting, which shares no code with the search. Returns the worst error
+// and the sum of the squared errors, or none if the setting whistles.
+pub fn plain_score(device: Device, steps: [Step]) -> (Decibels, Int)? {
+  var worst = Decibels(0), squares = 0
+  for at, gain in OldModule.response(device.bands, steps, device.curve) {
+    if gain > device.curve[at].ceiling_db { return none }
+    error = gain - device.curve[at].target_db
+    worst = max(worst, error.abs())
+    squares += error.units * error.units
+  }
+
+  (worst, squares)
+}
+
+// Tries every setting. Returns none if they all whistle.
+pub fn plain_best_score(device: Device) -> (Decibels, Int)? {
+  every_setting(device.bands).filter_map(steps => plain_score(device, steps)).min()
 }

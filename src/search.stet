@@ -1,0 +1,88 @@
+// Looks for a better setting by changing neighboring controls together. For each window of
+// neighbors, a branch and bound finds their best steps while the other controls stay as they are.
+import ./device { Step }
+import ./gains { Gains }
+import ./region { Region, Score }
+
+// On trial devices, windows of this size cost little, and wider ones seldom found more.
+const max_neighbors = 8
+
+// How many regions the search may examine. It's a count and not a time, so that runs repeat.
+pub type Effort = Int where it >= 1, "must be at least 1"
+
+// `steps` is the best setting so far, and `score` is its score.
+type Search { steps: List<Step>, score: Score, effort_left: Int }
+
+// A region that's still to be examined, and the band whose range was halved to make it.
+type Branch { region: Region, band: Size }
+
+// Returns none if only one setting is left. Bands that led to dead ends go first, which keeps the
+// search on the part of the curve that's hard to fit.
+fn band_to_halve(region: Region, dead_ends: [Int]) -> Size? {
+  var chosen: Size? = none, top_priority = 0
+  for band, low in region.low {
+    priority = (region.high[band] - low) * (1 + dead_ends[band])
+    if priority > top_priority { (chosen, top_priority) = (band, priority) }
+  }
+
+  chosen
+}
+
+// Pushes both halves. The one nearer to `step` goes last, so it's examined first.
+fn push_halves(edit pending: List<Branch>, gains: Gains, region: Region, band: Size, step: Step) {
+  middle = (region.low[band] + region.high[band]).floor_div(2)
+  var near = region, far = region
+  near.set_high(gains, band, middle)
+  far.set_low(gains, band, middle + 1)
+  if step > middle { swap(edit near, edit far) }
+  pending.push(Branch { region: far, band })
+  pending.push(Branch { region: near, band })
+}
+
+// Moves to the best setting that differs only in the bands from `first` up to `end`, or to the best
+// that it found before the effort ran out.
+fn Search.explore(edit self, gains: Gains, first: Size, end: Size) {
+  var window = Region.of(gains, @steps)
+  for band in first..end {
+    window.set_low(gains, band, gains.min_step(band))
+    window.set_high(gains, band, gains.max_step(band))
+  }
+
+  var pending: List<Branch> = [Branch { region: window, band: first }]
+  var dead_ends = List.filled(gains.band_count(), 0)
+  while @effort_left > 0 and pending.pop() is some(branch) {
+    @effort_left -= 1
+    var region = take branch.region
+    if not region.narrow(gains, @score.worst) {
+      dead_ends[branch.band] += 1
+      continue
+    }
+
+    best_case = region.best_case()
+    if best_case >= @score { continue }
+    if band_to_halve(region, dead_ends) is some(band) {
+      push_halves(edit pending, gains, region, band, @steps[band])
+    } else {
+      (@steps, @score) = (region.low, best_case)
+    }
+  }
+}
+
+// Slides a window along the bands until that stops helping, and then widens it.
+fn Search.adjust_neighbors(edit self, gains: Gains) {
+  for width in 1..=min(max_neighbors, gains.band_count()) {
+    while @effort_left > 0 {
+      score_before = @score
+      for first in 0..=gains.band_count() - width { @explore(gains, first, first + width) }
+      if @score == score_before { break }
+    }
+  }
+}
+
+// `start` has to be in range and under the ceiling.
+pub fn improve(gains: Gains, start: [Step], effort: Effort) -> List<Step> {
+  score = Region.of(gains, start).best_case()
+  var search = Search { steps: start, score, effort_left: effort }
+  search.adjust_neighbors(gains)
+  search.steps
+}
