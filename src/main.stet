@@ -1,24 +1,28 @@
-// fitbands BANDS CURVE
+// fitbands [--effort N] BANDS CURVE
 import cli
 import io
 import system
 import ./device { Device }
+import ./fit { Fit }
+import ./gains
 import ./input
-import ./old_module { OldModule }
 import ./report
-import ./trial { Trial }
+import ./search { Effort }
 
 // Sets a hearing aid's overlapping bands to follow a target curve.
 data Options {
   bands: cli.File,  // CSV with name, center_hz, width_octaves, step_db, min_step and max_step
   curve: cli.File,  // CSV with hz, base_db, target_db and ceiling_db
+  effort: Effort = 200_000,  // how long to search, in groups of settings examined
 }
 
-Options is cli.Cli { bands as "BANDS", curve as "CURVE" }
+Options is cli.Cli { bands as "BANDS", curve as "CURVE", effort as "--effort N" }
 
-table Cause   | exit_code: u8 {
-  bad_input   | 2
-  lost_output | 3
+table Cause       | exit_code: u8 {
+  no_safe_setting | 1
+  bad_input       | 2
+  lost_output     | 3
+  module_fault    | 4
 }
 
 type Failure { cause: Cause, message: Text }
@@ -33,14 +37,30 @@ fn read_file<T: Owned>(file: cli.File, parse: fn(Str) -> T fails input.BadInput)
   }
 }
 
+fn fit_device(device: Device, effort: Effort) -> Fit {
+  fit.fit(device, effort) catch e {
+    fail match e {
+      fit.NoSafeSetting { pitch, response } => Failure {
+        cause: :no_safe_setting,
+        message: "no setting stays under the ceiling of {pitch.ceiling_db} dB at "
+          + "{report.hertz(pitch.hz)} Hz: the lowest gives {response} dB",
+      }
+      gains.FallingGain { band } => Failure {
+        cause: :module_fault,
+        message: "can't search, as the C module's gain falls when band {band} is turned up",
+      }
+    }
+  }
+}
+
 fn run(options: Options) {
   device = Device {
     bands: read_file(options.bands, input.read_bands),
     curve: read_file(options.curve, input.read_curve),
   }
 
-  by_band = Trial.run(device, OldModule.adjust(device.bands, device.curve))
-  io.write_stdout(report.render(device, by_band)) catch e {
+  fitted = fit_device(device, options.effort)
+  io.write_stdout(report.render(device, fitted)) catch e {
     fail Failure { cause: :lost_output, message: "the output is incomplete: {e}" }
   }
 }

@@ -16,19 +16,20 @@ fn with_curve(rows: Str, scene: fn()) {
   })
 }
 
-test "the settings and their errors are printed" with scenarios {
+test "both settings and their errors are printed" with scenarios {
   with_curve("500,10,16,30\n1000,10,10,30\n", () => {
     expect run_command("bands curve") == CommandResult {
       stdout: """
-        band  center Hz  dB/step      range  old step
-        low         500     1.00  -12 to 12         7
-        high       1000     1.00  -12 to 12        -3
+        band  center Hz  dB/step      range  old step  new step
+        low         500     1.00  -12 to 12         7         8
+        high       1000     1.00  -12 to 12        -3        -4
 
-          Hz  target  ceiling  old gain  old error
-         500   16.00    30.00     15.50      -0.50
-        1000   10.00    30.00     10.50      +0.50
+          Hz  target  ceiling  old gain  old error  new gain  new error
+         500   16.00    30.00     15.50      -0.50     16.00       0.00
+        1000   10.00    30.00     10.50      +0.50     10.00       0.00
 
         Old worst error: 0.50 dB
+        New worst error: 0.00 dB
 
         """,
     }
@@ -39,17 +40,28 @@ test "an old setting that whistles is marked" with scenarios {
   with_curve("500,10,16,14\n1000,10,10,30\n", () => {
     expect run_command("bands curve") == CommandResult {
       stdout: """
-        band  center Hz  dB/step      range  old step
-        low         500     1.00  -12 to 12         7
-        high       1000     1.00  -12 to 12        -3
+        band  center Hz  dB/step      range  old step  new step
+        low         500     1.00  -12 to 12         7         5
+        high       1000     1.00  -12 to 12        -3        -2
 
-          Hz  target  ceiling  old gain  old error
-         500   16.00    14.00     15.50      -0.50  old whistles
-        1000   10.00    30.00     10.50      +0.50
+          Hz  target  ceiling  old gain  old error  new gain  new error
+         500   16.00    14.00     15.50      -0.50     14.00      -2.00  old whistles
+        1000   10.00    30.00     10.50      +0.50     10.50      +0.50
 
         Old worst error: 0.50 dB (not valid: it passes the ceiling)
+        New worst error: 2.00 dB
 
         """,
+    }
+  })
+}
+
+test "no setting is printed if they all whistle" with scenarios {
+  with_curve("500,10,16,30\n1000,50,10,31.99\n", () => {
+    expect run_command("bands curve") == CommandResult {
+      exit_code: 1,
+      stderr: "fitbands: no setting stays under the ceiling of 31.99 dB at 1000 Hz: "
+        + "the lowest gives 32.00 dB\n",
     }
   })
 }
@@ -61,6 +73,7 @@ test "bad input is reported with its file" with scenarios {
     expect run_command("x curve")
       == CommandResult { exit_code: 2, stderr: "fitbands: x: no such file or folder\n" }
     expect run_command("bands").exit_code == 2
+    expect run_command("--effort 0 bands curve").stderr.contains("must be at least 1")
   })
 }
 

@@ -4,4 +4,4 @@ set -eu
 examples="$(dirname "$0")/../examples"
 
 "$PROGRAM" "$examples/bands.csv" "$examples/curve.csv" > out
-grep -q '^Old worst error: ' out
+grep -q '^New worst error: ' out

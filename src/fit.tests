@@ -1,0 +1,50 @@
+import ./device { Band, Decibels }
+import ./helpers { Sketch, band_at, pitch_at, plain_best_score, plain_score }
+
+const plenty = 1_000_000
+
+test "a small device gets its best setting, or is refused if it has none" (sketch: Sketch) {
+  device = sketch.device()
+  if plain_best_score(device) is some(best) {
+    expect plain_score(device, fit(device, plenty).joint.steps) == best
+  } else {
+    expect fit(device, plenty) fails NoSafeSetting { .. }
+  }
+}
+
+test "the ceiling comes before an old setting's smaller error" {
+  device = Device { bands: [band_at(1000)], curve: [pitch_at(1000, 8, ceiling_db: 5)] }
+  fitted = fit(device, plenty)
+  expect fitted.by_band.steps == [8] and fitted.joint.steps == [5]
+}
+
+test "the lowest setting may be the only safe one" {
+  device = Device { bands: [band_at(1000)], curve: [pitch_at(1000, 8, ceiling_db: -12)] }
+  expect fit(device, plenty).joint.steps == [-12]
+}
+
+test "an old setting that's out of range isn't kept" {
+  device = Device { bands: [band_at(1000)], curve: [pitch_at(1000, 20)] }
+  OldModule.adjust.answer_next([each(20, -20)])
+  expect fit(device, each(1, plenty)).joint.is_in_range(device.bands)
+}
+
+// A module whose bands don't just add: with two or more turned up, it's 3 dB louder.
+type Resonant {}
+
+Resonant is OldModule {
+  fn response(self, _bands: [Band], steps: [Step], curve: [Pitch]) -> List<Response> {
+    resonance = if steps.count(step => step > 0) > 1 { 3 } else { 0 }
+    curve.map(_ => Decibels(steps.sum() + resonance))
+  }
+
+  fn adjust(self, bands: [Band], _curve: [Pitch]) -> List<Step> { bands.map(_ => 0) }
+}
+
+test "a proposal that really whistles, or is really worse, is turned down"
+    with OldModule = Resonant {} {
+  pitch = each(pitch_at(1000, 4, ceiling_db: 4), pitch_at(1000, 2))
+  highest = pitch.target_db.to_int(:down) / 2
+  device = Device { bands: [band_at(500, 0, highest), band_at(1000, 0, highest)], curve: [pitch] }
+  expect fit(device, plenty).joint.steps == [0, 0]
+}
