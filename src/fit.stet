@@ -2,11 +2,17 @@
 import ./device { Device, Pitch, Step }
 import ./gains { Gains }
 import ./old_module { OldModule, Response }
-import ./search { Effort }
+import ./search { Effort, Proposal }
 import ./trial { Trial }
 
+// Whether another setting could have a smaller worst error.
+pub type Verdict =
+  | best_possible
+  | out_of_effort
+  | bands_do_not_add  // The module's response wasn't what the search had worked out.
+
 // `by_band` is the old module's setting, and `joint` is the new one.
-pub data Fit { by_band: Trial, joint: Trial }
+pub data Fit { by_band: Trial, joint: Trial, verdict: Verdict }
 
 // The response at this pitch is above the ceiling with every control at its lowest.
 pub data NoSafeSetting { pitch: Pitch, response: Response }
@@ -31,12 +37,23 @@ fn valid_start(device: Device, by_band: Trial) -> Trial {
   start
 }
 
+fn verdict_on(device: Device, gains: Gains, proposal: Proposal, tried: Trial) -> Verdict {
+  errors = List.filled_by(device.curve.size, at => tried.error_at(device.curve, at).units)
+  if errors != gains.errors(proposal.steps) { return :bands_do_not_add }
+  if proposal.is_best { :best_possible } else { :out_of_effort }
+}
+
 pub fn fit(device: Device, effort: Effort) -> Fit {
   by_band = Trial.run(device, OldModule.adjust(device.bands, device.curve))
   start = valid_start(device, by_band)
-  proposal = Trial.run(device, search.improve(Gains.measure(device), start.steps, effort))
+  gains = Gains.measure(device)
+  proposal = search.improve(gains, start.steps, effort)
+  tried = Trial.run(device, proposal.steps)
 
-  is_accepted = proposal.is_valid(device)
-    and proposal.worst_error(device.curve) <= start.worst_error(device.curve)
-  Fit { by_band, joint: if is_accepted { proposal } else { start } }
+  if tried.is_valid(device) and tried.worst_error(device.curve) <= start.worst_error(device.curve) {
+    return Fit { by_band, joint: tried, verdict: verdict_on(device, gains, proposal, tried) }
+  }
+
+  // By the table, a proposal is always valid and no worse than its start, so the table was wrong.
+  Fit { by_band, joint: start, verdict: :bands_do_not_add }
 }

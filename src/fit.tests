@@ -6,7 +6,8 @@ const plenty = 1_000_000
 test "a small device gets its best setting, or is refused if it has none" (sketch: Sketch) {
   device = sketch.device()
   if plain_best_score(device) is some(best) {
-    expect plain_score(device, fit(device, plenty).joint.steps) == best
+    fitted = fit(device, plenty)
+    expect plain_score(device, fitted.joint.steps) == best and fitted.verdict == :best_possible
   } else {
     expect fit(device, plenty) fails NoSafeSetting { .. }
   }
@@ -46,5 +47,12 @@ test "a proposal that really whistles, or is really worse, is turned down"
   pitch = each(pitch_at(1000, 4, ceiling_db: 4), pitch_at(1000, 2))
   highest = pitch.target_db.to_int(:down) / 2
   device = Device { bands: [band_at(500, 0, highest), band_at(1000, 0, highest)], curve: [pitch] }
-  expect fit(device, plenty).joint.steps == [0, 0]
+  fitted = fit(device, plenty)
+  expect fitted.joint.steps == [0, 0] and fitted.verdict == :bands_do_not_add
+}
+
+test "a proposal that helps less than expected isn't called the best" with OldModule = Resonant {} {
+  device = Device { bands: [band_at(500, 0, 4), band_at(1000, 0, 4)], curve: [pitch_at(1000, 8)] }
+  fitted = fit(device, plenty)
+  expect fitted.joint.steps == [4, 4] and fitted.verdict == :bands_do_not_add
 }

@@ -29,7 +29,7 @@ test "both settings and their errors are printed" with scenarios {
         1000   10.00    30.00     10.50      +0.50     10.00       0.00
 
         Old worst error: 0.50 dB
-        New worst error: 0.00 dB
+        New worst error: 0.00 dB (the least possible)
 
         """,
     }
@@ -49,10 +49,19 @@ test "an old setting that whistles is marked" with scenarios {
         1000   10.00    30.00     10.50      +0.50     10.50      +0.50
 
         Old worst error: 0.50 dB (not valid: it passes the ceiling)
-        New worst error: 2.00 dB
+        New worst error: 2.00 dB (the least possible)
 
         """,
     }
+  })
+}
+
+// Both bands reach this one pitch, so they can be traded against each other in many ways.
+test "a search that ran out of effort says so" with scenarios {
+  with_curve("650,10,13.33,30\n", () => {
+    expect run_command("--effort 1 bands curve").stdout
+      .ends_with(" dB (the least found: a larger --effort may find less)\n")
+    expect run_command("bands curve").stdout.ends_with(" dB (the least possible)\n")
   })
 }
 

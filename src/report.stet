@@ -1,7 +1,7 @@
 // Lays out what the command prints.
 import unicode
 import ./device { Decibels, Device, Hertz }
-import ./fit { Fit }
+import ./fit { Fit, Verdict }
 
 pub fn hertz(hz: Hertz) -> Text { hz.text().without_trailing_zeros() }
 
@@ -46,6 +46,12 @@ fn errors_table(device: Device, fitted: Fit) -> Text {
   unicode.format_table(rows, [:right, :right, :right, :right, :right, :right, :right])
 }
 
+table describe(verdict: Verdict) -> Str {
+  :best_possible    => "the least possible"
+  :out_of_effort    => "the least found: a larger --effort may find less"
+  :bands_do_not_add => "maybe not the least: the C module's bands don't add up as the search expects"
+}
+
 fn summary(device: Device, fitted: Fit) -> Text {
   flaw = if not fitted.by_band.is_in_range(device.bands) {
     " (not valid: a step is out of range)"
@@ -56,7 +62,7 @@ fn summary(device: Device, fitted: Fit) -> Text {
   }
 
   "Old worst error: {fitted.by_band.worst_error(device.curve)} dB{flaw}\n"
-    + "New worst error: {fitted.joint.worst_error(device.curve)} dB\n"
+    + "New worst error: {fitted.joint.worst_error(device.curve)} dB ({describe(fitted.verdict)})\n"
 }
 
 pub fn render(device: Device, fitted: Fit) -> Text {

@@ -7,8 +7,15 @@ import ./region { Region, Score }
 // On trial devices, windows of this size cost little, and wider ones seldom found more.
 const max_neighbors = 8
 
-// How many regions the search may examine. It's a count and not a time, so that runs repeat.
+// How many regions each stage of the search may examine. It's a count and not a time, so that the
+// same files always give the same answer.
 pub type Effort = Int where it >= 1, "must be at least 1"
+
+// `is_best` says that every setting with a smaller worst error was ruled out.
+pub data Proposal { steps: List<Step>, is_best: Bool }
+
+// Looking only for a smaller worst error is far quicker, since it needn't compare all the ties.
+type Goal = better_score | smaller_worst
 
 // `steps` is the best setting so far, and `score` is its score.
 type Search { steps: List<Step>, score: Score, effort_left: Int }
@@ -39,9 +46,9 @@ fn push_halves(edit pending: List<Branch>, gains: Gains, region: Region, band: S
   pending.push(Branch { region: near, band })
 }
 
-// Moves to the best setting that differs only in the bands from `first` up to `end`, or to the best
-// that it found before the effort ran out.
-fn Search.explore(edit self, gains: Gains, first: Size, end: Size) {
+// Moves to the best setting that differs only in the bands from `first` up to `end`. If the effort
+// runs out, it keeps the best that it found and returns false.
+fn Search.explore(edit self, gains: Gains, first: Size, end: Size, goal: Goal) -> Bool {
   var window = Region.of(gains, @steps)
   for band in first..end {
     window.set_low(gains, band, gains.min_step(band))
@@ -53,7 +60,8 @@ fn Search.explore(edit self, gains: Gains, first: Size, end: Size) {
   while @effort_left > 0 and pending.pop() is some(branch) {
     @effort_left -= 1
     var region = take branch.region
-    if not region.narrow(gains, @score.worst) {
+    max_error = if goal is :smaller_worst { @score.worst - 1 } else { @score.worst }
+    if not region.narrow(gains, max_error) {
       dead_ends[branch.band] += 1
       continue
     }
@@ -66,6 +74,8 @@ fn Search.explore(edit self, gains: Gains, first: Size, end: Size) {
       (@steps, @score) = (region.low, best_case)
     }
   }
+
+  pending.is_empty()
 }
 
 // Slides a window along the bands until that stops helping, and then widens it.
@@ -73,16 +83,31 @@ fn Search.adjust_neighbors(edit self, gains: Gains) {
   for width in 1..=min(max_neighbors, gains.band_count()) {
     while @effort_left > 0 {
       score_before = @score
-      for first in 0..=gains.band_count() - width { @explore(gains, first, first + width) }
+      for first in 0..=gains.band_count() - width {
+        _ = @explore(gains, first, first + width, :better_score)
+      }
+
       if @score == score_before { break }
     }
   }
 }
 
 // `start` has to be in range and under the ceiling.
-pub fn improve(gains: Gains, start: [Step], effort: Effort) -> List<Step> {
+pub fn improve(gains: Gains, start: [Step], effort: Effort) -> Proposal {
   score = Region.of(gains, start).best_case()
   var search = Search { steps: start, score, effort_left: effort }
   search.adjust_neighbors(gains)
-  search.steps
+
+  // With a good setting to beat, a window over all the bands can often rule out every other.
+  neighbors_score = search.score
+  search.effort_left = effort
+  is_best = search.explore(gains, 0, gains.band_count(), :smaller_worst)
+
+  // That paid no heed to the smaller errors, so smooth out any setting that it found.
+  if search.score < neighbors_score {
+    search.effort_left = effort
+    search.adjust_neighbors(gains)
+  }
+
+  Proposal { steps: search.steps, is_best }
 }

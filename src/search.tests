@@ -1,4 +1,4 @@
-import ./device { Device }
+import ./device { Band, Device }
 import ./helpers { Sketch, band_at, pitch_at, plain_best_score, plain_score }
 
 const plenty = 1_000_000
@@ -11,7 +11,7 @@ test "two controls move together where neither could move alone" {
     curve: [pitch_at(500, 6), pitch_at(1000, 0)],
   }
 
-  expect improve(Gains.measure(device), [7, -3], plenty) == [8, -4]
+  expect improve(Gains.measure(device), [7, -3], plenty).steps == [8, -4]
 }
 
 test "a pitch that can't be helped doesn't excuse errors elsewhere" {
@@ -20,18 +20,36 @@ test "a pitch that can't be helped doesn't excuse errors elsewhere" {
     curve: [pitch_at(100, 5), pitch_at(100_000, 20, ceiling_db: 10)],
   }
 
-  expect improve(Gains.measure(device), [0, 0], plenty) == [5, 10]
+  expect improve(Gains.measure(device), [0, 0], plenty).steps == [5, 10]
 }
 
 test "a small device gets the best of all its settings" (sketch: Sketch) {
   device = sketch.device()
   best = plain_best_score(device) else return
-  expect plain_score(device, improve(Gains.measure(device), lowest(device), plenty)) == best
+  proposal = improve(Gains.measure(device), lowest(device), plenty)
+  expect plain_score(device, proposal.steps) == best and proposal.is_best
 }
 
-test "a search that's cut short is still safe, and no worse" (sketch: Sketch, effort: u8) {
+test "a search that's cut short is safe, no worse, and doesn't boast" (sketch: Sketch) {
   device = sketch.device()
   start = plain_score(device, lowest(device)) else return
-  steps = improve(Gains.measure(device), lowest(device), 1 + Int(effort) % 40)
-  expect plain_score(device, steps) is some(score) and score <= start
+  best = plain_best_score(device) else panic("the lowest setting is safe")
+  gains = Gains.measure(device)
+  for effort in 1..=40 {
+    proposal = improve(gains, lowest(device), effort)
+    expect plain_score(device, proposal.steps) is some(score)
+      and score <= start
+      and (score.0 == best.0 or not proposal.is_best)
+  }
+}
+
+test "a better setting is found even if it's too wide a change for any window" {
+  // The first band and the last coincide. The bands between them are stuck at 0.
+  var bands = List.filled(max_neighbors + 1, band_at(1000, 0, 0))
+  bands[0] = Band { ..band_at(1000, 0, 1), step_db: 4 }
+  bands[max_neighbors] = Band { ..band_at(1000, 0, 1), step_db: 5 }
+  gains = Gains.measure(Device { bands, curve: [pitch_at(1000, 5)] })
+
+  idle = List.filled(max_neighbors, Step(0))
+  expect improve(gains, [1] + idle, plenty) == Proposal { steps: idle + [1], is_best: true }
 }
