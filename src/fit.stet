@@ -1,9 +1,9 @@
 // Chooses the new setting. The search only proposes one, and the C module's response to it decides.
-import ./device { Device, Pitch, Step }
+import ./device { Decibels, Device, Pitch, Step }
 import ./gains { Gains }
 import ./old_module { OldModule, Response }
 import ./search { Effort, Proposal }
-import ./trial { Trial }
+import ./trial { Trial, follows_target, under_ceiling, within_ranges }
 
 // Whether another setting could have a smaller worst error.
 pub type Verdict =
@@ -44,6 +44,56 @@ fn verdict_on(device: Device, gains: Gains, proposal: Proposal, tried: Trial) ->
 }
 
 pub fn fit(device: Device, effort: Effort) -> Fit {
+  // The new setting can be dialed in, and doesn't whistle.
+  claim if succeeds { within_ranges(device.bands, result.joint.steps) }
+  claim if succeeds { under_ceiling(device.curve, result.joint.response) }
+
+  // It meets any tolerance that a valid old setting meets.
+  claim if succeeds
+      and within_ranges(device.bands, result.by_band.steps)
+      and under_ceiling(device.curve, result.by_band.response) {
+    every limit: Decibels {
+      if follows_target(device.curve, result.by_band.response, limit) {
+        follows_target(device.curve, result.joint.response, limit)
+      }
+    }
+  }
+
+  // The old setting is the C module's, and so is the response to each setting.
+  claim if succeeds {
+    any OldModule.adjust(bands, curve) returned steps {
+      bands == device.bands and curve == device.curve and steps == result.by_band.steps
+    }
+  }
+
+  claim if succeeds {
+    any OldModule.response(bands, steps, curve) returned response {
+      bands == device.bands
+        and curve == device.curve
+        and steps == result.by_band.steps
+        and response == result.by_band.response
+    }
+  }
+
+  claim if succeeds {
+    any OldModule.response(bands, steps, curve) returned response {
+      bands == device.bands
+        and curve == device.curve
+        and steps == result.joint.steps
+        and response == result.joint.response
+    }
+  }
+
+  // It only says that there's no safe setting if the lowest one whistles.
+  claim if fails NoSafeSetting(_) {
+    any OldModule.response(bands, steps, curve) returned response {
+      bands == device.bands
+        and curve == device.curve
+        and steps == bands.map(band => band.min_step)
+        and not under_ceiling(curve, response)
+    }
+  }
+
   by_band = Trial.run(device, OldModule.adjust(device.bands, device.curve))
   start = valid_start(device, by_band)
   gains = Gains.measure(device)

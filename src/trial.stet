@@ -5,6 +5,21 @@ import ./old_module { OldModule, Response }
 // Only `Trial.run` can make one, so a response can't be paired with the wrong steps.
 pub type Trial { pub readonly steps: List<Step>, pub readonly response: List<Response> }
 
+// The rules in the spec's terms, for the claims. They share no code with the methods below.
+pub spec fn within_ranges(bands: [Band], steps: [Step]) -> Bool {
+  steps.size == bands.size and every i, band in bands { band.min_step <= steps[i] <= band.max_step }
+}
+
+pub spec fn under_ceiling(curve: [Pitch], response: [Response]) -> Bool {
+  response.size == curve.size and every at, pitch in curve { response[at] <= pitch.ceiling_db }
+}
+
+// Whether the response is within `limit` of the target at every pitch.
+pub spec fn follows_target(curve: [Pitch], response: [Response], limit: Decibels) -> Bool {
+  response.size == curve.size
+    and every at, pitch in curve { -limit <= response[at] - pitch.target_db <= limit }
+}
+
 pub fn Trial.run(device: Device, steps: [Step]) -> Trial {
   require steps.size == device.bands.size
 
@@ -13,6 +28,7 @@ pub fn Trial.run(device: Device, steps: [Step]) -> Trial {
 
 pub fn Trial.is_in_range(self, bands: [Band]) -> Bool {
   require @steps.size == bands.size
+  claim result == within_ranges(bands, @steps)
 
   for i, band in bands {
     if not (band.min_step <= @steps[i] <= band.max_step) { return false }
@@ -30,6 +46,8 @@ pub fn Trial.whistles_at(self, curve: [Pitch], at: Size) -> Bool {
 // Returns the position of the first pitch at which the response is above the ceiling.
 pub fn Trial.first_whistle(self, curve: [Pitch]) -> Size? {
   require @response.size == curve.size
+  claim (result is none) == under_ceiling(curve, @response)
+  claim if result is some(at) { at < curve.size and @response[at] > curve[at].ceiling_db }
 
   for at in 0..curve.size {
     if @whistles_at(curve, at) { return at }
@@ -52,9 +70,16 @@ pub fn Trial.error_at(self, curve: [Pitch], at: Size) -> Decibels {
 }
 
 pub fn Trial.worst_error(self, curve: [Pitch]) -> Decibels {
-  require @response.size == curve.size
+  require @response.size == curve.size, curve.size > 0
+  claim follows_target(curve, @response, result)
+  claim any at, pitch in curve {
+    @response[at] - pitch.target_db == result or pitch.target_db - @response[at] == result
+  }
 
-  var worst = Decibels(0)
-  for at in 0..curve.size { worst = max(worst, @error_at(curve, at).abs()) }
-  worst
+  var worst_at = 0
+  for at in 1..curve.size {
+    if @error_at(curve, at).abs() > @error_at(curve, worst_at).abs() { worst_at = at }
+  }
+
+  @error_at(curve, worst_at).abs()
 }
