@@ -1,4 +1,4 @@
-import ./device { Band, Decibels }
+import ./device { Band, Curve }
 import ./helpers { Sketch, band_at, pitch_at, plain_best_score, plain_score }
 
 const plenty = 1_000_000
@@ -55,4 +55,20 @@ test "a proposal that helps less than expected isn't called the best" with OldMo
   device = Device { bands: [band_at(500, 0, 4), band_at(1000, 0, 4)], curve: [pitch_at(1000, 8)] }
   fitted = fit(device, plenty)
   expect fitted.joint.steps == [4, 4] and fitted.verdict == :bands_do_not_add
+}
+
+test "a device at the ends of what the files allow is fitted or refused" (
+  first: Band,
+  second: Band,
+  curve: Curve,
+) {
+  set_time_limit(120s)
+  device = Device { bands: [first, second], curve }
+  if plain_score(device, [first.min_step, second.min_step]) is none {
+    expect fit(device, 50) fails NoSafeSetting { .. }
+  } else {
+    fitted = fit(device, 50)
+    expect plain_score(device, fitted.joint.steps) is not none
+    expect fitted.verdict != :bands_do_not_add
+  }
 }

@@ -1,7 +1,7 @@
 #!/bin/sh
-# Runs the built program, $PROGRAM, on the files in examples/.
+# Runs the built program, $PROGRAM, on the example that README.md shows.
 set -eu
 examples="$(dirname "$0")/../examples"
 
 "$PROGRAM" "$examples/bands.csv" "$examples/curve.csv" > out
-grep -q '^New worst error: ' out
+diff "$examples/report.txt" out
