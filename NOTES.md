@@ -16,3 +16,18 @@
 4. The responses that I'm shown are the C module's own, for the settings that I'm shown.
 5. I'm only told that nothing stays under the ceiling, or that nothing has a smaller worst error,
    when that's so.
+
+## Other rules
+- Of two settings with the same worst error, the search prefers the smaller sum of squared errors.
+  "The least possible" speaks only of the worst error.
+- The same files and `--effort` always give the same setting.
+- A response is worked out to a hundredth of a dB, with each band's part rounded to the nearest.
+  No margin is added to the ceiling, and nothing is checked between the measured pitches.
+- A target may be above its ceiling. The gap then counts as error.
+- Levels, and a control's gain at either end of its range, are from -200 to 200 dB. Levels and
+  pitches have at most two decimal places, and widths three. Anything else is refused, not rounded.
+- Every column is required, and others are ignored. Each file needs at least one row.
+- Rows may come in any order, and are printed from low pitch to high. A pitch may be listed twice,
+  and both rows then count.
+- The stand-in's old setting comes from four passes over the bands. Each band is set for the
+  measured pitch nearest to its center, with no regard for the ceiling.
