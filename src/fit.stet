@@ -20,13 +20,16 @@ pub data NoSafeSetting { pitch: Pitch, response: Response }
 // Returns the old setting if it's valid. Otherwise it turns every control down, a step at a time,
 // which keeps the old curve's shape for the search to start from.
 fn valid_start(device: Device, by_band: Trial) -> Trial {
-  lowest = device.bands.map(band => band.min_step)
+  if by_band.is_valid(device) { return by_band }
+
+  lowest = Trial.run(device, device.bands.map(band => band.min_step))
+  if lowest.first_whistle(device.curve) is some(at) {
+    fail NoSafeSetting { pitch: device.curve[at], response: lowest.response[at] }
+  }
+
+  // At the latest, this ends at the lowest setting.
   var start = by_band
   while not start.is_valid(device) {
-    if start.steps == lowest and start.first_whistle(device.curve) is some(at) {
-      fail NoSafeSetting { pitch: device.curve[at], response: start.response[at] }
-    }
-
     lowered: List<Step> = List.filled_by(device.bands.size, i => {
       (start.steps[i] - 1).clamp(device.bands[i].min_step, device.bands[i].max_step)
     })
@@ -94,9 +97,10 @@ pub fn fit(device: Device, effort: Effort) -> Fit {
     }
   }
 
+  // This goes first, since the lowest setting is only the quietest if no band's gain falls.
+  gains = Gains.measure(device)
   by_band = Trial.run(device, OldModule.adjust(device.bands, device.curve))
   start = valid_start(device, by_band)
-  gains = Gains.measure(device)
   proposal = search.improve(gains, start.steps, effort)
   tried = Trial.run(device, proposal.steps)
 

@@ -1,4 +1,5 @@
 import ./device { Band, Curve }
+import ./gains { FallingGain }
 import ./helpers { Sketch, band_at, pitch_at, plain_best_score, plain_score }
 
 const plenty = 1_000_000
@@ -30,6 +31,13 @@ test "an old setting that's out of range isn't kept" {
   expect fit(device, each(1, plenty)).joint.is_in_range(device.bands)
 }
 
+test "a band that works backward isn't mistaken for having no safe setting" {
+  device = Device { bands: [band_at(1000, 0, 1)], curve: [pitch_at(1000, 0, ceiling_db: 1)] }
+  OldModule.response.answer_next([2])
+  OldModule.response.answer_next([0])
+  expect fit(device, plenty) fails FallingGain { band: "b1000" }
+}
+
 // A module whose bands don't just add: with two or more turned up, it's 3 dB louder.
 type Resonant {}
 
@@ -57,14 +65,19 @@ test "a proposal that helps less than expected isn't called the best" with OldMo
   expect fitted.joint.steps == [4, 4] and fitted.verdict == :bands_do_not_add
 }
 
+// The test runner can't record a call for each of 40,001 steps, so this keeps the top of one band's
+// range and the bottom of the other's. test/extremes.sh tries the whole range.
 test "a device at the ends of what the files allow is fitted or refused" (
   first: Band,
   second: Band,
   curve: Curve,
 ) {
-  set_time_limit(120s)
-  device = Device { bands: [first, second], curve }
-  if plain_score(device, [first.min_step, second.min_step]) is none {
+  bands: List<Band> = [
+    Band { ..first, min_step: max(first.min_step, first.max_step - 40) },
+    Band { ..second, max_step: min(second.max_step, second.min_step + 40) },
+  ]
+  device = Device { bands, curve }
+  if plain_score(device, bands.map(band => band.min_step)) is none {
     expect fit(device, 50) fails NoSafeSetting { .. }
   } else {
     fitted = fit(device, 50)
