@@ -18,8 +18,11 @@
    when that's so.
 
 ## Other rules
-- Of two settings with the same worst error, the search prefers the smaller sum of squared errors.
-  "The least possible" speaks only of the worst error.
+- Of two settings with the same worst error, the search prefers the smaller sum of squared errors,
+  but it only looks for one by changing up to eight neighboring controls together, and only while its
+  effort lasts. So with nine bands or more, or too small an `--effort`, another setting may have the
+  same worst error and a smaller sum. "The least possible" speaks only of the worst error, and is
+  printed in those cases too.
 - The same files and `--effort` always give the same setting.
 - A response is worked out to a hundredth of a dB, with each band's part rounded to the nearest.
   No margin is added to the ceiling, and nothing is checked between the measured pitches.

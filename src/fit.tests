@@ -1,6 +1,8 @@
 import ./device { Band, Curve }
 import ./gains { FallingGain }
-import ./helpers { Sketch, band_at, pitch_at, plain_best_score, plain_score }
+import ./helpers {
+  Sketch, band_at, pitch_at, plain_best_score, plain_score, safe_settings, wide_device,
+}
 
 const plenty = 1_000_000
 
@@ -11,6 +13,41 @@ test "a small device gets its best setting, or is refused if it has none" (sketc
     expect plain_score(device, fitted.joint.steps) == best and fitted.verdict == :best_possible
   } else {
     expect fit(device, plenty) fails NoSafeSetting { .. }
+  }
+}
+
+test "a wide device gets the least worst error whenever it's told so" (seed: u64) {
+  device = wide_device(seed)
+  best = safe_settings(device).map(safe => safe.score).min() else {
+    expect fit(device, plenty) fails NoSafeSetting { .. }
+    return
+  }
+
+  // With little effort the neighbors aren't settled, so more is left to the search of all bands.
+  for effort in [1, 10, 30, 100, 300, plenty] {
+    fitted = fit(device, effort)
+    score = plain_score(device, fitted.joint.steps) else panic("it whistles")
+    expect (fitted.verdict == :best_possible and score.0 == best.0)
+      or (fitted.verdict == :out_of_effort and effort < plenty)
+  }
+}
+
+// How many neighboring controls it takes to cover every difference between two settings.
+fn span_of_change(from: [Step], to: [Step]) -> Int {
+  var changed = List<Int>()
+  for i, step in from {
+    if step != to[i] { changed.push(i) }
+  }
+
+  if changed.is_empty() { 0 } else { changed[changed.size - 1] - changed[0] + 1 }
+}
+
+test "no change to eight neighbors gives a wide device a smaller sum of squares" (seed: u64) {
+  device = wide_device(seed)
+  chosen = fit(device, plenty).joint.steps catch NoSafeSetting { .. } { return }
+  score = plain_score(device, chosen) else panic("it whistles")
+  for other in safe_settings(device) {
+    if other.score < score { expect span_of_change(chosen, other.steps) > 8 }
   }
 }
 

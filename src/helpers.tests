@@ -1,4 +1,5 @@
 // Devices for the other tests.
+import random
 import ./device { Band, Decibels, Device, Frequency, Hertz, Level, Octaves, Pitch, Step }
 import ./old_module { OldModule }
 
@@ -47,9 +48,11 @@ fn hz_above_500(semitones: Int) -> Frequency {
   Hertz.from_float(500.0 * F64(2).pow(F64(semitones) / 12.0), :half_even) else panic("it's small")
 }
 
-pub fn Sketch.device(self) -> Device {
+pub fn Sketch.device(self) -> Device { sketched_device(@bands, @curve) }
+
+fn sketched_device(bands: [BandSketch], curve: [PitchSketch]) -> Device {
   Device {
-    bands: @bands
+    bands: bands
       .map(band => Band {
         name: "b{band.center}",
         center_hz: hz_above_500(band.center),
@@ -59,13 +62,36 @@ pub fn Sketch.device(self) -> Device {
         max_step: band.min_step + band.steps_above_min,
       })
       .sorted_by(band => band.center_hz),
-    curve: @curve.map(pitch => Pitch {
+    curve: curve.map(pitch => Pitch {
       hz: hz_above_500(pitch.pitch),
       base_db: Decibels.units(pitch.base),
       target_db: Decibels.units(50 * pitch.target),
       ceiling_db: Decibels.units(50 * pitch.ceiling),
     }),
   }
+}
+
+// A device of 9 to 11 bands, which is wider than the search's window of neighbors. The bands are
+// broad and the pitches are few, so far-apart controls can be traded against each other. Most have
+// two steps, which keeps it small enough to try every setting.
+pub fn wide_device(seed: u64) -> Device {
+  var rng = random.new(seed)
+  bands = List.filled_by(9 + rng.below(3), i => BandSketch {
+    center: rng.below(37),
+    quarter_octaves: 4 + rng.below(9),
+    half_decibels_a_step: 1 + rng.below(6),
+    min_step: -rng.below(2),
+    steps_above_min: if i == 0 { 2 } else { 1 },
+  })
+
+  curve = List.filled_by(2 + rng.below(5), _ => PitchSketch {
+    pitch: rng.below(37),
+    base: rng.below(201) - 100,
+    target: rng.below(13) - 6,
+    ceiling: rng.below(21) - 4,
+  })
+
+  sketched_device(bands, curve)
 }
 
 pub fn every_setting(bands: [Band]) -> List<List<Step>> {
@@ -85,10 +111,14 @@ pub fn every_setting(bands: [Band]) -> List<List<Step>> {
 // The plain way to judge a setting, which shares no code with the search. Returns the worst error
 // and the sum of the squared errors, or none if the setting whistles.
 pub fn plain_score(device: Device, steps: [Step]) -> (Decibels, Int)? {
+  score_of(device.curve, OldModule.response(device.bands, steps, device.curve))
+}
+
+fn score_of(curve: [Pitch], response: [Decibels]) -> (Decibels, Int)? {
   var worst = Decibels(0), squares = 0
-  for at, gain in OldModule.response(device.bands, steps, device.curve) {
-    if gain > device.curve[at].ceiling_db { return none }
-    error = gain - device.curve[at].target_db
+  for at, gain in response {
+    if gain > curve[at].ceiling_db { return none }
+    error = gain - curve[at].target_db
     worst = max(worst, error.abs())
     squares += error.units * error.units
   }
@@ -99,4 +129,29 @@ pub fn plain_score(device: Device, steps: [Step]) -> (Decibels, Int)? {
 // Tries every setting. Returns none if they all whistle.
 pub fn plain_best_score(device: Device) -> (Decibels, Int)? {
   every_setting(device.bands).filter_map(steps => plain_score(device, steps)).min()
+}
+
+pub data Scored { steps: List<Step>, score: (Decibels, Int) }
+
+// Every setting that doesn't whistle. It adds up the bands' own gains, since a wide device has too
+// many settings to call the C module for each.
+pub fn safe_settings(device: Device) -> List<Scored> {
+  var partial: List<(List<Step>, List<Decibels>)> = [([], device.curve.map(pitch => pitch.base_db))]
+  for band in device.bands {
+    var longer = List<(List<Step>, List<Decibels>)>()
+    for step in band.min_step..=band.max_step {
+      alone = OldModule.response([band], [step], device.curve)
+      for (steps, response) in partial {
+        var louder = response
+        for at, pitch in device.curve { louder[at] += alone[at] - pitch.base_db }
+        longer.push((steps + [step], louder))
+      }
+    }
+
+    partial = longer
+  }
+
+  partial.filter_map(((steps, response)) => {
+    Scored { steps, score: try score_of(device.curve, response) }
+  })
 }

@@ -53,3 +53,25 @@ test "a better setting is found even if it's too wide a change for any window" {
   idle = List.filled(max_neighbors, Step(0))
   expect improve(gains, [1] + idle, plenty) == Proposal { steps: idle + [1], is_best: true }
 }
+
+test "a tie is broken by a change to eight neighbors" {
+  // The first band and the last coincide, and nothing reaches the pitch with the worst error.
+  var bands = List.filled(8, band_at(1000, 0, 0))
+  bands[0] = Band { ..band_at(1000, 0, 1), step_db: 4 }
+  bands[7] = Band { ..band_at(1000, 0, 1), step_db: 5 }
+  gains = Gains.measure(Device { bands, curve: [pitch_at(1000, 5), pitch_at(1_000_000, 20)] })
+
+  idle = List.filled(7, Step(0))
+  expect improve(gains, [1] + idle, plenty).steps == idle + [1]
+}
+
+test "the errors that a wide change leaves elsewhere are smoothed out" {
+  // The last band does better than the first, but leaks 0.18 dB to where the second can undo it.
+  var bands = List.filled(9, band_at(1000, 0, 0))
+  bands[0] = Band { ..band_at(1000, 0, 1), width_octaves: 0.1, step_db: 4 }
+  bands[1] = Band { ..band_at(8000, -1, 0), width_octaves: 0.1, step_db: 0.18 }
+  bands[8] = Band { ..band_at(1000, 0, 1), step_db: 5 }
+  gains = Gains.measure(Device { bands, curve: [pitch_at(1000, 5.5), pitch_at(8000, 0)] })
+
+  expect improve(gains, [1, 0, 0, 0, 0, 0, 0, 0, 0], plenty).steps == [0, -1, 0, 0, 0, 0, 0, 0, 1]
+}
