@@ -1,6 +1,6 @@
 // Chooses the new setting. The search only proposes one, and the C module's response to it decides.
 import ./device { Decibels, Device, Pitch, Step }
-import ./gains { Gains }
+import ./gains { FallingGain, Gains, was_seen_to_fall }
 import ./old_module { OldModule, Response }
 import ./search { Effort, Proposal }
 import ./trial { Trial, follows_target, under_ceiling, within_ranges }
@@ -87,13 +87,38 @@ pub fn fit(device: Device, effort: Effort) -> Fit {
     }
   }
 
-  // It only says that there's no safe setting if the lowest one whistles.
-  claim if fails NoSafeSetting(_) {
+  // It only says that there's no safe setting if the lowest one whistles, and it gives a pitch
+  // where that happens and the response there.
+  claim if fails NoSafeSetting(whistle) {
     any OldModule.response(bands, steps, curve) returned response {
       bands == device.bands
         and curve == device.curve
         and steps == bands.map(band => band.min_step)
-        and not under_ceiling(curve, response)
+        and response.size == curve.size
+        and any at, pitch in curve {
+          pitch == whistle.pitch
+            and response[at] == whistle.response
+            and response[at] > pitch.ceiling_db
+        }
+    }
+  }
+
+  // Nor does it say so if the old setting is valid.
+  claim if fails NoSafeSetting(_) {
+    any OldModule.adjust(_, _) returned old_steps {
+      any OldModule.response(bands, steps, curve) returned response {
+        bands == device.bands
+          and curve == device.curve
+          and steps == old_steps
+          and not (within_ranges(bands, steps) and under_ceiling(curve, response))
+      }
+    }
+  }
+
+  // It only blames a band whose gain did fall.
+  claim if fails FallingGain(falling) {
+    any band in device.bands {
+      band.name == falling.band and was_seen_to_fall(device.curve, band)
     }
   }
 

@@ -1,10 +1,11 @@
 // What each control adds at each pitch, at each of its steps. The C module is asked once for each
 // step, so the search can try millions of settings by adding rows. Levels are in hundredths of a
 // dB.
-import ./device { Device, Pitch, Step }
-import ./old_module { OldModule }
+import ./device { Band, Device, Pitch, Step }
+import ./old_module { OldModule, Response }
 
 type BandGains { min_step: Step, max_step: Step, rows: List<List<Int>> }
+  claim @min_step <= @max_step and @rows.size == @max_step - @min_step + 1
 
 pub type Gains {
   // The error at each pitch before any band adds to it.
@@ -13,19 +14,117 @@ pub type Gains {
   pub readonly ceiling_errors: List<Int>,
   bands: List<BandGains>,
 }
+  claim @ceiling_errors.size == @base_errors.size
+  claim every band in @bands { is_rising(band.rows, @base_errors.size) }
+
+// Each row has a gain for every pitch, and none is below the one in the row before.
+spec fn is_rising(rows: [List<Int>], pitch_count: Int) -> Bool {
+  (every row in rows { row.size == pitch_count }) and every i in 1..rows.size {
+    every at in 0..pitch_count { rows[i - 1][at] <= rows[i][at] }
+  }
+}
 
 // Turning this band up made some pitch quieter. The search relies on that never happening.
 pub data FallingGain { band: Text }
 
+// A call with these `bands` and `pitches` asks about this band alone, with no base gain.
+spec fn is_alone(curve: [Pitch], band: Band, bands: [Band], pitches: [Pitch]) -> Bool {
+  bands == [band] and pitches == curve.map(pitch => Pitch { ..pitch, base_db: 0 })
+}
+
+// The C module gave `row` for this band alone, at this step.
+spec fn was_measured(curve: [Pitch], band: Band, step: Int, row: [Int]) -> Bool {
+  any OldModule.response(bands, steps, pitches) returned response {
+    is_alone(curve, band, bands, pitches)
+      and steps == [step]
+      and row == response.map(gain => gain.units)
+  }
+}
+
+// By the C module's answers, turning this band up one step within its range made a pitch quieter.
+pub spec fn was_seen_to_fall(curve: [Pitch], band: Band) -> Bool {
+  any OldModule.response(bands, steps, pitches) returned above {
+    is_alone(curve, band, bands, pitches)
+      and steps.size == 1
+      and band.min_step < steps[0] <= band.max_step
+      and any OldModule.response(bands_below, steps_below, pitches_below) returned below {
+        is_alone(curve, band, bands_below, pitches_below)
+          and steps_below == [steps[0] - 1]
+          and below.size == above.size
+          and any at, gain in above { gain < below[at] }
+      }
+  }
+}
+
+// The table has the device's ranges, targets and ceilings.
+pub spec fn Gains.describes(self, device: Device) -> Bool {
+  @bands.size == device.bands.size
+    and @base_errors.size == device.curve.size
+    and (every i, band in device.bands {
+      @bands[i].min_step == band.min_step and @bands[i].max_step == band.max_step
+    })
+    and every at, pitch in device.curve {
+      @base_errors[at] == pitch.base_db.units - pitch.target_db.units
+        and @ceiling_errors[at] == pitch.ceiling_db.units - pitch.target_db.units
+    }
+}
+
 pub fn Gains.measure(device: Device) -> Gains {
+  claim if succeeds { result.describes(device) }
+
+  // Every row is the C module's answer for that band and step.
+  claim if succeeds {
+    every i, band in device.bands {
+      every step in band.min_step..=band.max_step {
+        was_measured(device.curve, band, step, result.bands[i].rows[step - band.min_step])
+      }
+    }
+  }
+
+  claim if fails FallingGain(falling) {
+    any band in device.bands {
+      band.name == falling.band and was_seen_to_fall(device.curve, band)
+    }
+  }
+
   flat_curve = device.curve.map(pitch => Pitch { ..pitch, base_db: 0 })
 
   var bands = List<BandGains>()
-  for band in device.bands {
+  for done, band in device.bands {
+    invariant bands.size == done
+    invariant every i in 0..done {
+      bands[i].min_step == device.bands[i].min_step
+        and bands[i].max_step == device.bands[i].max_step
+    }
+
+    invariant every measured in bands { is_rising(measured.rows, device.curve.size) }
+    invariant every i in 0..done {
+      every step in device.bands[i].min_step..=device.bands[i].max_step {
+        was_measured(
+          device.curve,
+          device.bands[i],
+          step,
+          bands[i].rows[step - device.bands[i].min_step],
+        )
+      }
+    }
+
     var rows = List<List<Int>>()
-    for step in band.min_step..=band.max_step {
+    for step in band.min_step..band.max_step + 1 {
+      invariant rows.size == step - band.min_step
+      invariant is_rising(rows, device.curve.size)
+      invariant every earlier in band.min_step..step {
+        was_measured(device.curve, band, earlier, rows[earlier - band.min_step])
+      }
+
       row = OldModule.response([band], [step], flat_curve).map(gain => gain.units)
-      if rows.last() is some(below) and falls(below, row) { fail FallingGain { band: band.name } }
+      prove was_measured(device.curve, band, step, row)
+      if rows.last() is some(below) and falls(below, row) {
+        prove was_measured(device.curve, band, step - 1, below)
+        prove was_seen_to_fall(device.curve, band)
+        fail FallingGain { band: band.name }
+      }
+
       rows.push(row)
     }
 
@@ -40,6 +139,9 @@ pub fn Gains.measure(device: Device) -> Gains {
 }
 
 fn falls(below: [Int], above: [Int]) -> Bool {
+  require below.size == above.size
+  claim result == any at, gain in above { gain < below[at] }
+
   for at, gain in above {
     if gain < below[at] { return true }
   }
