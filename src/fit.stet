@@ -2,29 +2,38 @@
 import ./device { Decibels, Device, Pitch, Step }
 import ./gains { FallingGain, Gains, was_seen_to_fall }
 import ./old_module { OldModule, Response }
-import ./search { Effort, Proposal }
+import ./search { Effort }
 import ./trial { Trial, follows_target, under_ceiling, within_ranges }
 
 // Whether another setting could have a smaller worst error.
 pub type Verdict =
   | best_possible
   | out_of_effort
-  | bands_do_not_add  // The module's response wasn't what the search had worked out.
+  | bands_do_not_add  // One of the module's responses wasn't what the search had worked out.
 
 // `by_band` is the old module's setting, and `joint` is the new one.
 pub data Fit { by_band: Trial, joint: Trial, verdict: Verdict }
 
-// The response at this pitch is above the ceiling with every control at its lowest.
-pub data NoSafeSetting { pitch: Pitch, response: Response }
+// The response at this pitch is above the ceiling with every control at its lowest. That only
+// makes it certain for the other settings if the bands' gains were seen to add.
+pub data NoSafeSetting { pitch: Pitch, response: Response, is_certain: Bool }
+
+// Whether the table gives the C module's response. It has no rows for steps that are out of range.
+fn adds_up(device: Device, gains: Gains, trial: Trial) -> Bool {
+  if not trial.is_in_range(device.bands) { return true }
+  errors = List.filled_by(device.curve.size, at => trial.error_at(device.curve, at).units)
+  errors == gains.errors(trial.steps)
+}
 
 // Returns the old setting if it's valid. Otherwise it turns every control down, a step at a time,
 // which keeps the old curve's shape for the search to start from.
-fn valid_start(device: Device, by_band: Trial) -> Trial {
+fn valid_start(device: Device, gains: Gains, by_band: Trial) -> Trial {
   if by_band.is_valid(device) { return by_band }
 
   lowest = Trial.run(device, device.bands.map(band => band.min_step))
   if lowest.first_whistle(device.curve) is some(at) {
-    fail NoSafeSetting { pitch: device.curve[at], response: lowest.response[at] }
+    is_certain = adds_up(device, gains, by_band) and adds_up(device, gains, lowest)
+    fail NoSafeSetting { pitch: device.curve[at], response: lowest.response[at], is_certain }
   }
 
   // At the latest, this ends at the lowest setting.
@@ -40,10 +49,10 @@ fn valid_start(device: Device, by_band: Trial) -> Trial {
   start
 }
 
-fn verdict_on(device: Device, gains: Gains, proposal: Proposal, tried: Trial) -> Verdict {
-  errors = List.filled_by(device.curve.size, at => tried.error_at(device.curve, at).units)
-  if errors != gains.errors(proposal.steps) { return :bands_do_not_add }
-  if proposal.is_best { :best_possible } else { :out_of_effort }
+table verdict_on(bands_add: Bool, is_best: Bool) -> Verdict {
+  false | _     => :bands_do_not_add
+  true  | true  => :best_possible
+  true  | false => :out_of_effort
 }
 
 pub fn fit(device: Device, effort: Effort) -> Fit {
@@ -125,12 +134,15 @@ pub fn fit(device: Device, effort: Effort) -> Fit {
   // This goes first, since the lowest setting is only the quietest if no band's gain falls.
   gains = Gains.measure(device)
   by_band = Trial.run(device, OldModule.adjust(device.bands, device.curve))
-  start = valid_start(device, by_band)
+  start = valid_start(device, gains, by_band)
   proposal = search.improve(gains, start.steps, effort)
   tried = Trial.run(device, proposal.steps)
 
   if tried.is_valid(device) and tried.worst_error(device.curve) <= start.worst_error(device.curve) {
-    return Fit { by_band, joint: tried, verdict: verdict_on(device, gains, proposal, tried) }
+    bands_add = adds_up(device, gains, by_band)
+      and adds_up(device, gains, start)
+      and adds_up(device, gains, tried)
+    return Fit { by_band, joint: tried, verdict: verdict_on(bands_add, proposal.is_best) }
   }
 
   // By the table, a proposal is always valid and no worse than its start, so the table was wrong.

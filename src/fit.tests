@@ -1,7 +1,7 @@
 import ./device { Band, Curve }
 import ./gains { FallingGain }
 import ./helpers {
-  Sketch, band_at, pitch_at, plain_best_score, plain_score, safe_settings, wide_device,
+  OddModule, Sketch, band_at, pitch_at, plain_best_score, plain_score, safe_settings, wide_device,
 }
 
 const plenty = 1_000_000
@@ -12,14 +12,14 @@ test "a small device gets its best setting, or is refused if it has none" (sketc
     fitted = fit(device, plenty)
     expect plain_score(device, fitted.joint.steps) == best and fitted.verdict == :best_possible
   } else {
-    expect fit(device, plenty) fails NoSafeSetting { .. }
+    expect fit(device, plenty) fails NoSafeSetting { is_certain: true, .. }
   }
 }
 
 test "a wide device gets the least worst error whenever it's told so" (seed: u64) {
   device = wide_device(seed)
   best = safe_settings(device).map(safe => safe.score).min() else {
-    expect fit(device, plenty) fails NoSafeSetting { .. }
+    expect fit(device, plenty) fails NoSafeSetting { is_certain: true, .. }
     return
   }
 
@@ -75,20 +75,8 @@ test "a band that works backward isn't mistaken for having no safe setting" {
   expect fit(device, plenty) fails FallingGain { band: "b1000" }
 }
 
-// A module whose bands don't just add: with two or more turned up, it's 3 dB louder.
-type Resonant {}
-
-Resonant is OldModule {
-  fn response(self, _bands: [Band], steps: [Step], curve: [Pitch]) -> List<Response> {
-    resonance = if steps.count(step => step > 0) > 1 { 3 } else { 0 }
-    curve.map(_ => Decibels(steps.sum() + resonance))
-  }
-
-  fn adjust(self, bands: [Band], _curve: [Pitch]) -> List<Step> { bands.map(_ => 0) }
-}
-
 test "a proposal that really whistles, or is really worse, is turned down"
-    with OldModule = Resonant {} {
+    with OldModule = OddModule { resonance: 3 } {
   pitch = each(pitch_at(1000, 4, ceiling_db: 4), pitch_at(1000, 2))
   highest = pitch.target_db.to_int(:down) / 2
   device = Device { bands: [band_at(500, 0, highest), band_at(1000, 0, highest)], curve: [pitch] }
@@ -96,10 +84,26 @@ test "a proposal that really whistles, or is really worse, is turned down"
   expect fitted.joint.steps == [0, 0] and fitted.verdict == :bands_do_not_add
 }
 
-test "a proposal that helps less than expected isn't called the best" with OldModule = Resonant {} {
+test "a proposal that helps less than expected isn't called the best"
+    with OldModule = OddModule { resonance: 3 } {
   device = Device { bands: [band_at(500, 0, 4), band_at(1000, 0, 4)], curve: [pitch_at(1000, 8)] }
   fitted = fit(device, plenty)
   expect fitted.joint.steps == [4, 4] and fitted.verdict == :bands_do_not_add
+}
+
+test "nothing is called the best if the old setting showed that the bands don't add"
+    with OldModule = OddModule { resonance: 3, old_steps: [1, 1] } {
+  curve = [pitch_at(1000, 3, ceiling_db: 4)]
+  fitted = fit(Device { bands: [band_at(500, 0, 3), band_at(1000, 0, 3)], curve }, plenty)
+  expect fitted.joint.steps == [3, 0] and fitted.verdict == :bands_do_not_add
+}
+
+test "a lowest setting that whistles settles nothing if the bands don't add"
+    with OldModule = OddModule { resonance: 3 } {
+  pitch = pitch_at(1000, 0, ceiling_db: -1)
+  device = Device { bands: [band_at(500, -1, 0), band_at(1000, -1, 0)], curve: [pitch] }
+  expect plain_score(device, [-1, 0]) is not none
+  expect fit(device, plenty) fails NoSafeSetting { response: 1, is_certain: false, .. }
 }
 
 // The test runner can't record a call for each of 40,001 steps, so this keeps the top of one band's
@@ -115,7 +119,7 @@ test "a device at the ends of what the files allow is fitted or refused" (
   ]
   device = Device { bands, curve }
   if plain_score(device, bands.map(band => band.min_step)) is none {
-    expect fit(device, 50) fails NoSafeSetting { .. }
+    expect fit(device, 50) fails NoSafeSetting { is_certain: true, .. }
   } else {
     fitted = fit(device, 50)
     expect plain_score(device, fitted.joint.steps) is not none

@@ -1,7 +1,7 @@
-// Devices for the other tests.
+// Devices, plain models and a fake C module for the other tests.
 import random
 import ./device { Band, Decibels, Device, Frequency, Hertz, Level, Octaves, Pitch, Step }
-import ./old_module { OldModule }
+import ./old_module { OldModule, Response }
 
 // A band that's two octaves wide, with steps of 1 dB.
 pub fn band_at(hz: Frequency, min_step: Step = -12, max_step: Step = 12) -> Band {
@@ -154,4 +154,21 @@ pub fn safe_settings(device: Device) -> List<Scored> {
   partial.filter_map(((steps, response)) => {
     Scored { steps, score: try score_of(device.curve, response) }
   })
+}
+
+// A C module for two bands that can misbehave. Each step adds `step_db` at every pitch.
+pub shared type OddModule {
+  pub step_db: Decibels = 1,
+  // What it adds on top when two or more controls are away from 0.
+  pub resonance: Decibels = 0,
+  pub old_steps: List<Step> = [0, 0],
+}
+
+pub OddModule is OldModule {
+  fn response(self, _bands: [Band], steps: [Step], curve: [Pitch]) -> List<Response> {
+    resonance = if steps.count(step => step != 0) > 1 { @resonance } else { 0 }
+    curve.map(pitch => pitch.base_db + @step_db * steps.sum() + resonance)
+  }
+
+  fn adjust(self, _bands: [Band], _curve: [Pitch]) -> List<Step> { @old_steps }
 }

@@ -40,10 +40,15 @@ fn read_file<T: Owned>(file: cli.File, parse: fn(Str) -> T fails input.BadInput)
 fn fit_device(device: Device, effort: Effort) -> Fit {
   fit.fit(device, effort) catch e {
     fail match e {
-      fit.NoSafeSetting { pitch, response } => Failure {
+      fit.NoSafeSetting { pitch, response, is_certain: true } => Failure {
         cause: :no_safe_setting,
         message: "no setting stays under the ceiling of {pitch.ceiling_db} dB at "
           + "{report.hertz(pitch.hz)} Hz: the lowest gives {response} dB",
+      }
+      fit.NoSafeSetting { pitch, response, is_certain: false } => Failure {
+        cause: :module_fault,
+        message: "can't search, as the C module's bands don't add up and the lowest setting gives "
+          + "{response} dB at {report.hertz(pitch.hz)} Hz, over the ceiling of {pitch.ceiling_db} dB",
       }
       gains.FallingGain { band } => Failure {
         cause: :module_fault,

@@ -1,5 +1,7 @@
 // These tests run the real main, and the real C code, on a simulated machine.
 import server/scenarios { CommandResult, run_command, start_command, write_file }
+import ./helpers { OddModule }
+import ./old_module { OldModule }
 
 const bands = """
   name,center_hz,width_octaves,step_db,min_step,max_step
@@ -91,5 +93,68 @@ test "lost output is reported" with scenarios {
     process = start_command("bands curve")
     process.close_output()
     expect process.wait_for_exit(1m) == 3
+  })
+}
+
+test "a band that works backward is reported"
+    with scenarios, OldModule = OddModule { step_db: -1 } {
+  with_curve("500,10,16,30\n", () => {
+    expect run_command("bands curve") == CommandResult {
+      exit_code: 4,
+      stderr: "fitbands: can't search, as the C module's gain falls when band low is turned up\n",
+    }
+  })
+}
+
+// [-12, 0] would be safe.
+test "it doesn't say that every setting whistles if the bands don't add"
+    with scenarios, OldModule = OddModule { resonance: 30 } {
+  with_curve("500,10,0,5\n", () => {
+    expect run_command("bands curve") == CommandResult {
+      exit_code: 4,
+      stderr: "fitbands: can't search, as the C module's bands don't add up and the lowest setting "
+        + "gives 16.00 dB at 500 Hz, over the ceiling of 5.00 dB\n",
+    }
+  })
+}
+
+// The search proposes [12, 2], which really gives 27 dB and whistles.
+test "a proposal that's turned down isn't printed"
+    with scenarios, OldModule = OddModule { resonance: 3, old_steps: [5, 0] } {
+  with_curve("500,10,24,25\n", () => {
+    expect run_command("bands curve") == CommandResult {
+      stdout: """
+        band  center Hz  dB/step      range  old step  new step
+        low         500     1.00  -12 to 12         5         5
+        high       1000     1.00  -12 to 12         0         0
+
+         Hz  target  ceiling  old gain  old error  new gain  new error
+        500   24.00    25.00     15.00      -9.00     15.00      -9.00
+
+        Old worst error: 9.00 dB
+        New worst error: 9.00 dB (maybe not the least: the C module's bands don't add up as the search expects)
+
+        """,
+    }
+  })
+}
+
+test "an old step that's out of range is marked"
+    with scenarios, OldModule = OddModule { old_steps: [13, 12] } {
+  with_curve("500,10,35,40\n", () => {
+    expect run_command("bands curve") == CommandResult {
+      stdout: """
+        band  center Hz  dB/step      range  old step  new step
+        low         500     1.00  -12 to 12        13        12
+        high       1000     1.00  -12 to 12        12        12
+
+         Hz  target  ceiling  old gain  old error  new gain  new error
+        500   35.00    40.00     35.00       0.00     34.00      -1.00
+
+        Old worst error: 0.00 dB (not valid: a step is out of range)
+        New worst error: 1.00 dB (the least possible)
+
+        """,
+    }
   })
 }
