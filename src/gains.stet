@@ -1,6 +1,8 @@
 // What each control adds at each pitch, at each of its steps. The C module is asked once for each
 // step, so the search can try millions of settings by adding rows. Levels are in hundredths of a
 // dB.
+part proofs/gains
+
 import ./device { Band, Device, Pitch, Step }
 import ./old_module { OldModule, Response }
 
@@ -22,6 +24,44 @@ spec fn is_rising(rows: [List<Int>], pitch_count: Int) -> Bool {
   (every row in rows { row.size == pitch_count }) and every i in 1..rows.size {
     every at in 0..pitch_count { rows[i - 1][at] <= rows[i][at] }
   }
+}
+
+// What the table says that one band adds at one pitch.
+pub spec fn Gains.gain(self, band: Int, step: Int, at: Int) -> Int {
+  if @has_step(band, step) and 0 <= at < @base_errors.size {
+    @bands[band].rows[step - @bands[band].min_step][at]
+  } else {
+    0
+  }
+}
+
+pub spec fn Gains.has_step(self, band: Int, step: Int) -> Bool {
+  0 <= band < @bands.size and @bands[band].min_step <= step <= @bands[band].max_step
+}
+
+// There's a step for each band, within its range.
+pub spec fn Gains.allows(self, steps: [Step]) -> Bool {
+  steps.size == @bands.size and every band, step in steps { @has_step(band, step) }
+}
+
+// What all the bands add at one pitch, if their gains add up.
+pub spec fn Gains.total(self, steps: [Step], at: Int) -> Int {
+  range_list(0, steps.size).sum(band => @gain(band, steps.get(band) else 0, at))
+}
+
+pub spec fn Gains.error(self, steps: [Step], at: Int) -> Int {
+  opaque
+  (@base_errors.get(at) else 0) + @total(steps, at)
+}
+
+// By the table, the setting is under the ceiling at every pitch.
+pub spec fn Gains.is_safe(self, steps: [Step]) -> Bool {
+  every at in 0..@base_errors.size { @error(steps, at) <= @ceiling_errors[at] }
+}
+
+// By the table, the setting is within `limit` of the target at every pitch.
+pub spec fn Gains.is_within(self, steps: [Step], limit: Int) -> Bool {
+  every at in 0..@base_errors.size { -limit <= @error(steps, at) <= limit }
 }
 
 // Turning this band up made some pitch quieter. The search relies on that never happening.
@@ -155,14 +195,35 @@ pub fn Gains.max_step(self, band: Size) -> Step { @bands[band].max_step }
 
 // What one band adds at each pitch.
 pub fn Gains.row(self, band: Size, step: Step) -> [Int] {
+  claim result.size == @base_errors.size
+  claim every at in 0..result.size { result[at] == @gain(band, step, at) }
+
   @bands[band].rows[step - @bands[band].min_step]
 }
 
 // The error at each pitch, with each band at its step.
 pub fn Gains.errors(self, steps: [Step]) -> List<Int> {
+  claim result.size == @base_errors.size
+  claim every at in 0..result.size { result[at] == @error(steps, at) }
+
   var errors = copy @base_errors
   for band, step in steps {
-    for at, gain in @row(band, step) { errors[at] += gain }
+    invariant errors.size == @base_errors.size
+    invariant every at in 0..errors.size { errors[at] == @error(steps[..band], at) }
+
+    spec before = errors
+    for at, gain in @row(band, step) {
+      invariant errors.size == before.size
+      invariant every i in 0..errors.size {
+        errors[i] == before[i] + if i < at { @gain(band, step, i) } else { 0 }
+      }
+
+      errors[at] += gain
+    }
+
+    prove every at in 0..errors.size { errors[at] == @error(steps[..band + 1], at) } by {
+      one_more_band(self, steps, band, at)
+    }
   }
 
   errors
