@@ -1,6 +1,8 @@
 // A set of settings that the search can rule out all at once. Levels are in hundredths of a dB.
+part proofs/region
+
 import ./device { Step }
-import ./gains { Gains }
+import ./gains { Gains, error_never_falls, is_at_most, one_band_moved }
 
 // Lower is better. The sum of the squared errors breaks ties, or else one pitch that can't be
 // helped would excuse ripples of that size at all the others.
@@ -17,30 +19,76 @@ pub type Region {
   high_errors: List<Int>,
 }
 
+pub spec fn Region.covers(self, steps: [Step]) -> Bool {
+  is_at_most(@low, steps) and is_at_most(steps, @high)
+}
+
+// Both ends are in range and in order, and the errors that are kept for them are the table's.
+pub spec fn Region.matches(self, gains: Gains) -> Bool {
+  gains.allows(@low)
+    and gains.allows(@high)
+    and is_at_most(@low, @high)
+    and are_errors(gains, @low, @low_errors)
+    and are_errors(gains, @high, @high_errors)
+}
+
+spec fn are_errors(gains: Gains, steps: [Step], errors: [Int]) -> Bool {
+  errors.size == gains.base_errors.size
+    and every at in 0..errors.size { errors[at] == gains.error(steps, at) }
+}
+
 // The region that holds just one setting.
 pub fn Region.of(gains: Gains, steps: [Step]) -> Region {
+  claim result.low == steps and result.high == steps
+  claim if gains.allows(steps) { result.matches(gains) }
+
   errors = gains.errors(steps)
   Region { low: steps, high: steps, low_errors: errors, high_errors: errors }
 }
 
 fn replace_row(edit errors: [Int], removed: [Int], added: [Int]) {
   require removed.size == errors.size, added.size == errors.size
+  claim errors.size == old errors.size
+  claim every at in 0..errors.size { errors[at] == (old errors)[at] + added[at] - removed[at] }
 
   for at in 0..errors.size { errors[at] += added[at] - removed[at] }
 }
 
 pub fn Region.set_low(edit self, gains: Gains, band: Size, step: Step) {
+  proved require @matches(gains), gains.has_step(band, step), step <= @high[band]
+  claim @matches(gains)
+  claim @low == (old @low).with_item_at(band, step) and @high == old @high
+
   replace_row(edit @low_errors, gains.row(band, @low[band]), gains.row(band, step))
   @low[band] = step
+  prove every at in 0..@low_errors.size { @low_errors[at] == gains.error(@low, at) } by {
+    one_band_moved(gains, old @low, band, step, at)
+  }
 }
 
 pub fn Region.set_high(edit self, gains: Gains, band: Size, step: Step) {
+  proved require @matches(gains), gains.has_step(band, step), step >= @low[band]
+  claim @matches(gains)
+  claim @high == (old @high).with_item_at(band, step) and @low == old @low
+
   replace_row(edit @high_errors, gains.row(band, @high[band]), gains.row(band, step))
   @high[band] = step
+  prove every at in 0..@high_errors.size { @high_errors[at] == gains.error(@high, at) } by {
+    one_band_moved(gains, old @high, band, step, at)
+  }
 }
 
 // No setting in the region scores better than this. If there's only one, this is its score.
 pub fn Region.best_case(self) -> Score {
+  claim @low_errors.size <= @high_errors.size
+  claim every at in 0..@low_errors.size {
+    @low_errors[at] <= result.worst and -@high_errors[at] <= result.worst
+  }
+
+  claim result.worst == 0 or any at in 0..@low_errors.size {
+    @low_errors[at] == result.worst or -@high_errors[at] == result.worst
+  }
+
   var worst = 0, squares = i128(0)
   for at, low_error in @low_errors {
     error = max(0, max(low_error, -@high_errors[at]))
@@ -53,6 +101,8 @@ pub fn Region.best_case(self) -> Score {
 
 // Whether `band` at `step` is too loud at some pitch, even with every other band at its lowest.
 fn Region.is_too_loud(self, gains: Gains, band: Size, step: Step, max_error: Int) -> Bool {
+  claim if @matches(gains) { result == @is_loud(gains, band, step, max_error) }
+
   lowest = gains.row(band, @low[band])
   for at, gain in gains.row(band, step) {
     if @low_errors[at] - lowest[at] + gain > min(max_error, gains.ceiling_errors[at]) {
@@ -65,6 +115,8 @@ fn Region.is_too_loud(self, gains: Gains, band: Size, step: Step, max_error: Int
 
 // Whether `band` at `step` is too quiet at some pitch, even with every other band at its highest.
 fn Region.is_too_quiet(self, gains: Gains, band: Size, step: Step, max_error: Int) -> Bool {
+  claim if @matches(gains) { result == @is_quiet(gains, band, step, max_error) }
+
   highest = gains.row(band, @high[band])
   for at, gain in gains.row(band, step) {
     if @high_errors[at] - highest[at] + gain < -max_error { return true }
@@ -76,8 +128,16 @@ fn Region.is_too_quiet(self, gains: Gains, band: Size, step: Step, max_error: In
 // Returns the first step from `low` to `high` that passes the test, or `high + 1` if none does.
 // Every step above one that passes has to pass too.
 fn first_step_where(low: Step, high: Step, passes: fn(Step) -> Bool) -> Int {
+  claim if low <= high { low <= result <= high + 1 }
+  claim if low <= result <= high { passes(result) }
+  claim if low < result <= high + 1 { not passes(result - 1) }
+
   var from: Int = low, to = high + 1
   while from < to {
+    invariant if low <= high { low <= from <= to <= high + 1 }
+    invariant if low <= to <= high { passes(to) }
+    invariant if low < from <= high + 1 { not passes(from - 1) }
+
     middle = (from + to).floor_div(2)
     if passes(middle) { to = middle } else { from = middle + 1 }
   }
@@ -85,24 +145,62 @@ fn first_step_where(low: Step, high: Step, passes: fn(Step) -> Bool) -> Int {
   from
 }
 
+// The setting stays under the ceiling and within `max_error` of the target.
+pub spec fn is_good(gains: Gains, steps: [Step], max_error: Int) -> Bool {
+  gains.is_safe(steps) and gains.is_within(steps, max_error)
+}
+
 // Drops steps that can't be part of a setting that stays under the ceiling and within `max_error`
 // of the target. Returns false if there's no such setting here. True only means that there may be,
 // unless just one setting is left.
 pub fn Region.narrow(edit self, gains: Gains, max_error: Int) -> Bool {
+  proved require @matches(gains)
+  claim @matches(gains)
+
+  // No setting that's good enough is dropped.
+  claim every steps: List<Step> {
+    if (old self).covers(steps) and is_good(gains, steps, max_error) { result and @covers(steps) }
+  }
+
+  // If one setting is left, it's good enough.
+  claim if result and @low == @high { is_good(gains, @low, max_error) }
+
   loop {
+    invariant @matches(gains)
+    invariant every steps: List<Step> {
+      if (old self).covers(steps) and is_good(gains, steps, max_error) { @covers(steps) }
+    }
+
     for at, low_error in @low_errors {
+      invariant every i in 0..at {
+        max(@low_errors[i], -max_error)
+          <= min(@high_errors[i], min(max_error, gains.ceiling_errors[i]))
+      }
+
       quietest = max(low_error, -max_error)
       loudest = min(@high_errors[at], min(max_error, gains.ceiling_errors[at]))
-      if quietest > loudest { return false }
+      if quietest > loudest {
+        proof none_good_at(self, gains, max_error, at)
+        return false
+      }
     }
 
     var has_shrunk = false
+    spec checked = self
     for band in 0..@low.size {
+      invariant @matches(gains)
+      invariant has_shrunk or self == checked
+      invariant every steps: List<Step> {
+        if (old self).covers(steps) and is_good(gains, steps, max_error) { @covers(steps) }
+      }
+
       (low, high) = (@low[band], @high[band])
       if low == high { continue }
 
       if @is_too_loud(gains, band, high, max_error) {
         top = first_step_where(low, high, step => @is_too_loud(gains, band, step, max_error)) - 1
+        prove low - 1 <= top < high and @is_loud(gains, band, top + 1, max_error)
+        proof none_good_from(self, gains, band, top + 1, max_error)
         if top < low { return false }
         @set_high(gains, band, top)
         has_shrunk = true
@@ -114,6 +212,8 @@ pub fn Region.narrow(edit self, gains: Gains, max_error: Int) -> Bool {
           @high[band],
           step => not @is_too_quiet(gains, band, step, max_error),
         )
+        prove low < bottom <= @high[band] + 1 and @is_quiet(gains, band, bottom - 1, max_error)
+        proof none_good_up_to(self, gains, band, bottom - 1, max_error)
         if bottom > @high[band] { return false }
         @set_low(gains, band, bottom)
         has_shrunk = true

@@ -1,7 +1,7 @@
 // Looks for a better setting by changing neighboring controls together. For each window of
 // neighbors, a branch and bound finds their best steps while the other controls stay as they are.
 import ./device { Step }
-import ./gains { Gains }
+import ./gains { Gains, is_at_most }
 import ./region { Region, Score }
 
 // On trial devices, windows of this size cost little, and wider ones seldom found more.
@@ -23,11 +23,28 @@ type Search { steps: List<Step>, score: Score, effort_left: Int }
 // A region that's still to be examined, and the band whose range was halved to make it.
 type Branch { region: Region, band: Size }
 
+spec fn all_match(pending: [Branch], gains: Gains) -> Bool {
+  every branch in pending { branch.region.matches(gains) }
+}
+
 // Returns none if only one setting is left. Bands that led to dead ends go first, which keeps the
 // search on the part of the curve that's hard to fit.
 fn band_to_halve(region: Region, dead_ends: [Int]) -> Size? {
+  proved require is_at_most(region.low, region.high), every count in dead_ends { count >= 0 }
+  claim if result is some(band) {
+    band < region.low.size and region.low[band] < region.high[band]
+  }
+
+  claim if result is none { region.low == region.high }
+
   var chosen: Size? = none, top_priority = 0
   for band, low in region.low {
+    invariant top_priority >= 0
+    invariant if chosen is some(i) { i < band and region.low[i] < region.high[i] }
+    invariant if chosen is none {
+      top_priority == 0 and every i in 0..band { region.low[i] == region.high[i] }
+    }
+
     priority = (region.high[band] - low) * (1 + dead_ends[band])
     if priority > top_priority { (chosen, top_priority) = (band, priority) }
   }
@@ -37,6 +54,9 @@ fn band_to_halve(region: Region, dead_ends: [Int]) -> Size? {
 
 // Pushes both halves. The one nearer to `step` goes last, so it's examined first.
 fn push_halves(edit pending: List<Branch>, gains: Gains, region: Region, band: Size, step: Step) {
+  proved require region.matches(gains), band < region.low.size, region.low[band] < region.high[band]
+  claim if all_match(old pending, gains) { all_match(pending, gains) }
+
   middle = (region.low[band] + region.high[band]).floor_div(2)
   var near = region, far = region
   near.set_high(gains, band, middle)
@@ -49,8 +69,13 @@ fn push_halves(edit pending: List<Branch>, gains: Gains, region: Region, band: S
 // Moves to the best setting that differs only in the bands from `first` up to `end`. If the effort
 // runs out, it keeps the best that it found and returns false.
 fn Search.explore(edit self, gains: Gains, first: Size, end: Size, goal: Goal) -> Bool {
+  proved require gains.allows(@steps), end <= @steps.size
+  claim gains.allows(@steps)
+
   var window = Region.of(gains, @steps)
   for band in first..end {
+    invariant window.matches(gains)
+
     window.set_low(gains, band, gains.min_step(band))
     window.set_high(gains, band, gains.max_step(band))
   }
@@ -58,6 +83,9 @@ fn Search.explore(edit self, gains: Gains, first: Size, end: Size, goal: Goal) -
   var pending: List<Branch> = [Branch { region: window, band: first }]
   var dead_ends = List.filled(gains.band_count(), 0)
   while @effort_left > 0 and pending.pop() is some(branch) {
+    invariant gains.allows(@steps) and all_match(pending, gains)
+    invariant every count in dead_ends { count >= 0 }
+
     @effort_left -= 1
     var region = take branch.region
     max_error = if goal is :smaller_worst { @score.worst - 1 } else { @score.worst }
@@ -80,10 +108,19 @@ fn Search.explore(edit self, gains: Gains, first: Size, end: Size, goal: Goal) -
 
 // Slides a window along the bands until that stops helping, and then widens it.
 fn Search.adjust_neighbors(edit self, gains: Gains) {
+  proved require gains.allows(@steps)
+  claim gains.allows(@steps)
+
   for width in 1..=min(max_neighbors, gains.band_count()) {
+    invariant gains.allows(@steps)
+
     while @effort_left > 0 {
+      invariant gains.allows(@steps)
+
       score_before = @score
       for first in 0..=gains.band_count() - width {
+        invariant gains.allows(@steps)
+
         _ = @explore(gains, first, first + width, :better_score)
       }
 
@@ -94,6 +131,9 @@ fn Search.adjust_neighbors(edit self, gains: Gains) {
 
 // `start` has to be in range and under the ceiling.
 pub fn improve(gains: Gains, start: [Step], effort: Effort) -> Proposal {
+  proved require gains.allows(start)
+  claim gains.allows(result.steps)
+
   score = Region.of(gains, start).best_case()
   var search = Search { steps: start, score, effort_left: effort }
   search.adjust_neighbors(gains)

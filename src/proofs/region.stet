@@ -1,0 +1,72 @@
+// Why a region's two ends can rule out the settings between them.
+part of region
+
+// What `is_too_loud` finds.
+spec fn Region.is_loud(self, gains: Gains, band: Int, step: Int, max_error: Int) -> Bool {
+  any at in 0..gains.base_errors.size {
+    moved_error(gains, @low, band, step, at) > min(max_error, gains.ceiling_errors[at])
+  }
+}
+
+// What `is_too_quiet` finds.
+spec fn Region.is_quiet(self, gains: Gains, band: Int, step: Int, max_error: Int) -> Bool {
+  any at in 0..gains.base_errors.size { moved_error(gains, @high, band, step, at) < -max_error }
+}
+
+// The error at one pitch if `band` is moved to `step`.
+spec fn moved_error(gains: Gains, steps: [Step], band: Int, step: Int, at: Int) -> Int {
+  gains.error(steps, at) - gains.gain(band, steps.get(band) else 0, at) + gains.gain(band, step, at)
+}
+
+proof fn ends_bound_errors(region: Region, gains: Gains, steps: [Step], at: Int) {
+  require region.matches(gains), region.covers(steps), 0 <= at < gains.base_errors.size
+  claim region.low_errors[at] <= gains.error(steps, at) <= region.high_errors[at]
+
+  error_never_falls(gains, region.low, steps, at)
+  error_never_falls(gains, steps, region.high, at)
+}
+
+proof fn none_good_at(region: Region, gains: Gains, max_error: Int, at: Int) {
+  require region.matches(gains), 0 <= at < gains.base_errors.size
+  require max(region.low_errors[at], -max_error)
+    > min(region.high_errors[at], min(max_error, gains.ceiling_errors[at]))
+  claim every steps: List<Step> {
+    if region.covers(steps) { not is_good(gains, steps, max_error) }
+  } by {
+    ends_bound_errors(region, gains, steps, at)
+  }
+}
+
+// If a step is too loud, no good setting in the region has that step or a higher one.
+proof fn none_good_from(region: Region, gains: Gains, band: Int, step: Step, max_error: Int) {
+  require region.matches(gains),
+    gains.has_step(band, step),
+    region.is_loud(gains, band, step, max_error)
+  claim every steps: List<Step> {
+    if region.covers(steps) and steps[band] >= step { not is_good(gains, steps, max_error) }
+  } by {
+    prove every at in 0..gains.base_errors.size {
+      moved_error(gains, region.low, band, step, at) <= gains.error(steps, at)
+    } by {
+      one_band_moved(gains, region.low, band, step, at)
+      error_never_falls(gains, region.low.with_item_at(band, step), steps, at)
+    }
+  }
+}
+
+// If a step is too quiet, no good setting in the region has that step or a lower one.
+proof fn none_good_up_to(region: Region, gains: Gains, band: Int, step: Step, max_error: Int) {
+  require region.matches(gains),
+    gains.has_step(band, step),
+    region.is_quiet(gains, band, step, max_error)
+  claim every steps: List<Step> {
+    if region.covers(steps) and steps[band] <= step { not is_good(gains, steps, max_error) }
+  } by {
+    prove every at in 0..gains.base_errors.size {
+      moved_error(gains, region.high, band, step, at) >= gains.error(steps, at)
+    } by {
+      one_band_moved(gains, region.high, band, step, at)
+      error_never_falls(gains, steps, region.high.with_item_at(band, step), at)
+    }
+  }
+}
