@@ -16,7 +16,7 @@ pub type Gains {
   pub readonly ceiling_errors: List<Int>,
   bands: List<BandGains>,
 }
-  claim @ceiling_errors.size == @base_errors.size
+  claim @ceiling_errors.size == @base_errors.size > 0
   claim every band in @bands { is_rising(band.rows, @base_errors.size) }
 
 // Each row has a gain for every pitch, and none is below the one in the row before.

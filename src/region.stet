@@ -78,16 +78,19 @@ pub fn Region.set_high(edit self, gains: Gains, band: Size, step: Step) {
   }
 }
 
+// `worst` is the furthest that the errors at any one pitch are all from 0.
+pub spec fn Region.is_least_worst(self, worst: Int) -> Bool {
+  @low_errors.size <= @high_errors.size
+    and (every at in 0..@low_errors.size {
+      @low_errors[at] <= worst and -@high_errors[at] <= worst
+    })
+    and (worst == 0
+      or any at in 0..@low_errors.size { @low_errors[at] == worst or -@high_errors[at] == worst })
+}
+
 // No setting in the region scores better than this. If there's only one, this is its score.
 pub fn Region.best_case(self) -> Score {
-  claim @low_errors.size <= @high_errors.size
-  claim every at in 0..@low_errors.size {
-    @low_errors[at] <= result.worst and -@high_errors[at] <= result.worst
-  }
-
-  claim result.worst == 0 or any at in 0..@low_errors.size {
-    @low_errors[at] == result.worst or -@high_errors[at] == result.worst
-  }
+  claim @is_least_worst(result.worst)
 
   var worst = 0, squares = i128(0)
   for at, low_error in @low_errors {

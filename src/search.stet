@@ -2,7 +2,7 @@
 // neighbors, a branch and bound finds their best steps while the other controls stay as they are.
 import ./device { Step }
 import ./gains { Gains, is_at_most }
-import ./region { Region, Score }
+import ./region { Region, Score, bounds_worst_error, is_good }
 
 // On trial devices, windows of this size cost little, and wider ones seldom found more.
 const max_neighbors = 8
@@ -25,6 +25,22 @@ type Branch { region: Region, band: Size }
 
 spec fn all_match(pending: [Branch], gains: Gains) -> Bool {
   every branch in pending { branch.region.matches(gains) }
+}
+
+spec fn any_covers(pending: [Branch], steps: [Step]) -> Bool {
+  any branch in pending { branch.region.covers(steps) }
+}
+
+// The best setting so far is in range, and its worst error is no more than its score says.
+spec fn Search.matches(self, gains: Gains) -> Bool {
+  gains.allows(@steps) and gains.is_within(@steps, @score.worst)
+}
+
+// By the table, every setting in range either whistles or is at least `worst` off at some pitch.
+spec fn nothing_beats(gains: Gains, worst: Int) -> Bool {
+  every rival: List<Step> {
+    if gains.allows(rival) { not is_good(gains, rival, worst - 1) }
+  }
 }
 
 // Returns none if only one setting is left. Bands that led to dead ends go first, which keeps the
@@ -57,6 +73,11 @@ fn push_halves(edit pending: List<Branch>, gains: Gains, region: Region, band: S
   proved require region.matches(gains), band < region.low.size, region.low[band] < region.high[band]
   claim if all_match(old pending, gains) { all_match(pending, gains) }
 
+  // No setting is lost between the halves.
+  claim every steps: List<Step> {
+    if region.covers(steps) or any_covers(old pending, steps) { any_covers(pending, steps) }
+  }
+
   middle = (region.low[band] + region.high[band]).floor_div(2)
   var near = region, far = region
   near.set_high(gains, band, middle)
@@ -69,12 +90,19 @@ fn push_halves(edit pending: List<Branch>, gains: Gains, region: Region, band: S
 // Moves to the best setting that differs only in the bands from `first` up to `end`. If the effort
 // runs out, it keeps the best that it found and returns false.
 fn Search.explore(edit self, gains: Gains, first: Size, end: Size, goal: Goal) -> Bool {
-  proved require gains.allows(@steps), end <= @steps.size
-  claim gains.allows(@steps)
+  proved require @matches(gains), end <= @steps.size
+  claim @matches(gains) and @score.worst <= old @score.worst
+  claim @steps == old @steps or gains.is_safe(@steps)
+  claim if result and first == 0 and end == @steps.size { nothing_beats(gains, @score.worst) }
+
+  spec is_whole = first == 0 and end == @steps.size
 
   var window = Region.of(gains, @steps)
   for band in first..end {
     invariant window.matches(gains)
+    invariant every i in first..band {
+      window.low[i] == gains.min_step(i) and window.high[i] == gains.max_step(i)
+    }
 
     window.set_low(gains, band, gains.min_step(band))
     window.set_high(gains, band, gains.max_step(band))
@@ -83,7 +111,17 @@ fn Search.explore(edit self, gains: Gains, first: Size, end: Size, goal: Goal) -
   var pending: List<Branch> = [Branch { region: window, band: first }]
   var dead_ends = List.filled(gains.band_count(), 0)
   while @effort_left > 0 and pending.pop() is some(branch) {
-    invariant gains.allows(@steps) and all_match(pending, gains)
+    invariant @matches(gains) and all_match(pending, gains)
+    invariant @score.worst <= old @score.worst
+    invariant @steps == old @steps or gains.is_safe(@steps)
+
+    // A setting that beats the best so far is always in a region that's still to be examined.
+    invariant every rival: List<Step> {
+      if is_whole and gains.allows(rival) and is_good(gains, rival, @score.worst - 1) {
+        any_covers(pending, rival)
+      }
+    }
+
     invariant every count in dead_ends { count >= 0 }
 
     @effort_left -= 1
@@ -95,6 +133,7 @@ fn Search.explore(edit self, gains: Gains, first: Size, end: Size, goal: Goal) -
     }
 
     best_case = region.best_case()
+    proof bounds_worst_error(region, gains, best_case.worst)
     if best_case >= @score { continue }
     if band_to_halve(region, dead_ends) is some(band) {
       push_halves(edit pending, gains, region, band, @steps[band])
@@ -108,18 +147,25 @@ fn Search.explore(edit self, gains: Gains, first: Size, end: Size, goal: Goal) -
 
 // Slides a window along the bands until that stops helping, and then widens it.
 fn Search.adjust_neighbors(edit self, gains: Gains) {
-  proved require gains.allows(@steps)
-  claim gains.allows(@steps)
+  proved require @matches(gains)
+  claim @matches(gains) and @score.worst <= old @score.worst
+  claim @steps == old @steps or gains.is_safe(@steps)
 
   for width in 1..=min(max_neighbors, gains.band_count()) {
-    invariant gains.allows(@steps)
+    invariant @matches(gains)
+      and @score.worst <= old @score.worst
+      and (@steps == old @steps or gains.is_safe(@steps))
 
     while @effort_left > 0 {
-      invariant gains.allows(@steps)
+      invariant @matches(gains)
+        and @score.worst <= old @score.worst
+        and (@steps == old @steps or gains.is_safe(@steps))
 
       score_before = @score
       for first in 0..=gains.band_count() - width {
-        invariant gains.allows(@steps)
+        invariant @matches(gains)
+          and @score.worst <= old @score.worst
+          and (@steps == old @steps or gains.is_safe(@steps))
 
         _ = @explore(gains, first, first + width, :better_score)
       }
@@ -132,9 +178,26 @@ fn Search.adjust_neighbors(edit self, gains: Gains) {
 // `start` has to be in range and under the ceiling.
 pub fn improve(gains: Gains, start: [Step], effort: Effort) -> Proposal {
   proved require gains.allows(start)
-  claim gains.allows(result.steps)
 
-  score = Region.of(gains, start).best_case()
+  // By the table, the proposal is in range, safe if `start` is, and no worse.
+  claim gains.allows(result.steps)
+  claim if gains.is_safe(start) { gains.is_safe(result.steps) }
+  claim every limit: Size {
+    if gains.is_within(start, limit) { gains.is_within(result.steps, limit) }
+  }
+
+  // If it's called the best, it meets any tolerance that another safe setting in range meets.
+  claim if result.is_best {
+    every rival: List<Step>, limit: Int {
+      if gains.allows(rival) and is_good(gains, rival, limit) {
+        gains.is_within(result.steps, limit)
+      }
+    }
+  }
+
+  only_start = Region.of(gains, start)
+  score = only_start.best_case()
+  proof bounds_worst_error(only_start, gains, score.worst)
   var search = Search { steps: start, score, effort_left: effort }
   search.adjust_neighbors(gains)
 

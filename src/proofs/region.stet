@@ -70,3 +70,19 @@ proof fn none_good_up_to(region: Region, gains: Gains, band: Int, step: Step, ma
     }
   }
 }
+
+// No setting in a region has a smaller worst error than its best case, and a lone one has that.
+pub proof fn bounds_worst_error(region: Region, gains: Gains, worst: Int) {
+  require region.matches(gains), region.is_least_worst(worst)
+  claim every steps: List<Step>, limit: Int {
+    if region.covers(steps) and gains.is_within(steps, limit) { worst <= limit }
+  } by {
+    prove every at in 0..gains.base_errors.size {
+      region.low_errors[at] <= gains.error(steps, at) <= region.high_errors[at]
+    } by {
+      ends_bound_errors(region, gains, steps, at)
+    }
+  }
+
+  claim if region.low == region.high { gains.is_within(region.low, worst) }
+}
