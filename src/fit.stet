@@ -1,6 +1,8 @@
 // Chooses the new setting. The search only proposes one, and the C module's response to it decides.
+part proofs/fit
+
 import ./device { Decibels, Device, Pitch, Step }
-import ./gains { FallingGain, Gains, was_seen_to_fall }
+import ./gains { FallingGain, Gains, error_never_falls, was_seen_to_fall }
 import ./old_module { OldModule, Response }
 import ./search { Effort }
 import ./trial { Trial, follows_target, under_ceiling, within_ranges }
@@ -18,8 +20,31 @@ pub data Fit { by_band: Trial, joint: Trial, verdict: Verdict }
 // makes it certain for the other settings if the bands' gains were seen to add.
 pub data NoSafeSetting { pitch: Pitch, response: Response, is_certain: Bool }
 
+// At each pitch, the response is the base gain plus what each band was measured to add by itself.
+spec fn is_sum(curve: [Pitch], gains: Gains, steps: [Step], response: [Response]) -> Bool {
+  response.size == curve.size and every at, pitch in curve {
+    response[at].units == pitch.base_db.units + gains.total(steps, at)
+  }
+}
+
+// For some setting in range, the C module gave a response that isn't that sum.
+spec fn was_seen_not_to_add(device: Device, gains: Gains) -> Bool {
+  any OldModule.response(bands, steps, curve) returned response {
+    bands == device.bands
+      and curve == device.curve
+      and within_ranges(bands, steps)
+      and not is_sum(curve, gains, steps, response)
+  }
+}
+
 // Whether the table gives the C module's response. It has no rows for steps that are out of range.
 fn adds_up(device: Device, gains: Gains, trial: Trial) -> Bool {
+  proved require gains.describes(device), trial.response.size == device.curve.size
+  claim result
+    == (not within_ranges(device.bands, trial.steps)
+      or is_sum(device.curve, gains, trial.steps, trial.response))
+
+  proof sum_gives_errors(device, gains, trial.steps, trial.response)
   if not trial.is_in_range(device.bands) { return true }
   errors = List.filled_by(device.curve.size, at => trial.error_at(device.curve, at).units)
   errors == gains.errors(trial.steps)
@@ -28,10 +53,13 @@ fn adds_up(device: Device, gains: Gains, trial: Trial) -> Bool {
 // Returns the old setting if it's valid. Otherwise it turns every control down, a step at a time,
 // which keeps the old curve's shape for the search to start from.
 fn valid_start(device: Device, gains: Gains, by_band: Trial) -> Trial {
+  proved require gains.describes(device)
+
   if by_band.is_valid(device) { return by_band }
 
   lowest = Trial.run(device, device.bands.map(band => band.min_step))
   if lowest.first_whistle(device.curve) is some(at) {
+    proof lowest_is_quietest(device, gains, lowest.steps, lowest.response, at)
     is_certain = adds_up(device, gains, by_band) and adds_up(device, gains, lowest)
     fail NoSafeSetting { pitch: device.curve[at], response: lowest.response[at], is_certain }
   }
@@ -68,6 +96,29 @@ pub fn fit(device: Device, effort: Effort) -> Fit {
       if follows_target(device.curve, result.by_band.response, limit) {
         follows_target(device.curve, result.joint.response, limit)
       }
+    }
+  }
+
+  // If it's called the least possible, it meets any tolerance that another valid setting meets, as
+  // long as the bands' gains add for that setting.
+  claim if succeeds and result.verdict == :best_possible {
+    any Gains.measure(measured) returned gains {
+      measured == device and every steps: List<Step>, response: List<Response>, limit: Decibels {
+        if within_ranges(device.bands, steps)
+            and is_sum(device.curve, gains, steps, response)
+            and under_ceiling(device.curve, response)
+            and follows_target(device.curve, response, limit) {
+          follows_target(device.curve, result.joint.response, limit)
+        }
+      }
+    }
+  }
+
+  // It only says that the bands don't add if they didn't.
+  claim if (succeeds and result.verdict == :bands_do_not_add)
+      or fails NoSafeSetting { is_certain: false, .. } {
+    any Gains.measure(measured) returned gains {
+      measured == device and was_seen_not_to_add(device, gains)
     }
   }
 
@@ -112,6 +163,19 @@ pub fn fit(device: Device, effort: Effort) -> Fit {
     }
   }
 
+  // If it's certain, every setting whistles at that pitch, as long as the bands' gains add for it.
+  claim if fails NoSafeSetting(whistle) and whistle.is_certain {
+    any Gains.measure(measured) returned gains {
+      measured == device and any at, pitch in device.curve {
+        pitch == whistle.pitch and every steps: List<Step>, response: List<Response> {
+          if within_ranges(device.bands, steps) and is_sum(device.curve, gains, steps, response) {
+            response[at] > pitch.ceiling_db
+          }
+        }
+      }
+    }
+  }
+
   // Nor does it say so if the old setting is valid.
   claim if fails NoSafeSetting(_) {
     any OldModule.adjust(_, _) returned old_steps {
@@ -137,6 +201,7 @@ pub fn fit(device: Device, effort: Effort) -> Fit {
   start = valid_start(device, gains, by_band)
   proposal = search.improve(gains, start.steps, effort)
   tried = Trial.run(device, proposal.steps)
+  proof table_agrees(device, gains)
 
   if tried.is_valid(device) and tried.worst_error(device.curve) <= start.worst_error(device.curve) {
     bands_add = adds_up(device, gains, by_band)
