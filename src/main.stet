@@ -9,6 +9,20 @@ import ./input
 import ./report
 import ./search { Effort }
 
+// All that's printed, but for --help, is one report of a fit that passed its checks.
+claim never uses Stdout except [io.write_stdout, cli.read, cli.report]
+
+claim before io.write_stdout(output) {
+  io.write_stdout never called
+    and any fit.fit(device, _) returned fitted { output == report.render(device, fitted) }
+}
+
+// That fit is of the device in the files.
+claim before fit.fit(device, _) {
+  (any input.read_bands(_) returned bands { bands == device.bands })
+    and any input.read_curve(_) returned curve { curve == device.curve }
+}
+
 // Sets a hearing aid's overlapping bands to follow a target curve.
 data Options {
   bands: cli.File,  // CSV with name, center_hz, width_octaves, step_db, min_step and max_step
@@ -59,6 +73,11 @@ fn fit_device(device: Device, effort: Effort) -> Fit {
 }
 
 fn run(options: Options) {
+  // It succeeds just when the report is written, and has exit code 1 just when no setting is safe.
+  claim succeeds == (io.write_stdout returned _)
+  claim (fails Failure { cause: :no_safe_setting, .. })
+    == (fit.fit failed fit.NoSafeSetting { is_certain: true, .. })
+
   device = Device {
     bands: read_file(options.bands, input.read_bands),
     curve: read_file(options.curve, input.read_curve),

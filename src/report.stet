@@ -1,17 +1,58 @@
 // Lays out what the command prints.
 import unicode
-import ./device { Decibels, Device, Hertz }
+import ./device { Band, Decibels, Device, Hertz, Pitch, Step }
 import ./fit { Fit, Verdict }
+import ./old_module { Response }
+import ./trial { Trial, under_ceiling, within_ranges }
 
 pub fn hertz(hz: Hertz) -> Text { hz.text().without_trailing_zeros() }
 
+// So many hundredths of a dB, written with two decimal places.
+spec fn level_text(units: Int) -> [u8] { fixed_point_text(units, 2) }
+
+spec fn error_text(units: Int) -> [u8] {
+  if units > 0 { "+" + level_text(units) } else { level_text(units) }
+}
+
+spec fn shows_band(row: [Text], band: Band, old_step: Step, new_step: Step) -> Bool {
+  row.size == 6
+    and row[0] == band.name
+    and parsed_int(row[4]) == old_step
+    and parsed_int(row[5]) == new_step
+}
+
+spec fn shows_pitch(row: [Text], pitch: Pitch, old_gain: Response, new_gain: Response) -> Bool {
+  row.size == (if old_gain > pitch.ceiling_db { 8 } else { 7 })
+    and row[1] == level_text(pitch.target_db.units)
+    and row[2] == level_text(pitch.ceiling_db.units)
+    and row[3] == level_text(old_gain.units)
+    and row[4] == error_text(old_gain.units - pitch.target_db.units)
+    and row[5] == level_text(new_gain.units)
+    and row[6] == error_text(new_gain.units - pitch.target_db.units)
+}
+
 fn signed(level: Decibels) -> Text {
+  claim result == error_text(level.units)
+
   if level > 0 { "+{level}" } else { "{level}" }
 }
 
 fn settings_table(device: Device, fitted: Fit) -> Text {
+  claim any unicode.format_table(rows, _) returned text {
+    text == result and rows.size == 1 + device.bands.size and every i, band in device.bands {
+      fitted.by_band.steps.get(i) is some(old_step)
+        and fitted.joint.steps.get(i) is some(new_step)
+        and shows_band(rows[1 + i], band, old_step, new_step)
+    }
+  }
+
   var rows: List<List<Text>> = [["band", "center Hz", "dB/step", "range", "old step", "new step"]]
   for i, band in device.bands {
+    invariant rows.size == 1 + i and i <= fitted.by_band.steps.size and i <= fitted.joint.steps.size
+    invariant every k in 0..i {
+      shows_band(rows[1 + k], device.bands[k], fitted.by_band.steps[k], fitted.joint.steps[k])
+    }
+
     rows.push([
       band.name,
       hertz(band.center_hz),
@@ -26,10 +67,30 @@ fn settings_table(device: Device, fitted: Fit) -> Text {
 }
 
 fn errors_table(device: Device, fitted: Fit) -> Text {
+  claim any unicode.format_table(rows, _) returned text {
+    text == result and rows.size == 1 + device.curve.size and every at, pitch in device.curve {
+      fitted.by_band.response.get(at) is some(old_gain)
+        and fitted.joint.response.get(at) is some(new_gain)
+        and shows_pitch(rows[1 + at], pitch, old_gain, new_gain)
+    }
+  }
+
   var rows: List<List<Text>> = [
     ["Hz", "target", "ceiling", "old gain", "old error", "new gain", "new error"],
   ]
   for at, pitch in device.curve {
+    invariant rows.size == 1 + at
+      and at <= fitted.by_band.response.size
+      and at <= fitted.joint.response.size
+    invariant every k in 0..at {
+      shows_pitch(
+        rows[1 + k],
+        device.curve[k],
+        fitted.by_band.response[k],
+        fitted.joint.response[k],
+      )
+    }
+
     var row: List<Text> = [
       hertz(pitch.hz),
       "{pitch.target_db}",
@@ -52,19 +113,50 @@ table describe(verdict: Verdict) -> Str {
   :bands_do_not_add => "maybe not the least: the C module's bands don't add up as the search expects"
 }
 
-fn summary(device: Device, fitted: Fit) -> Text {
-  flaw = if not fitted.by_band.is_in_range(device.bands) {
+claim every verdict: Verdict {
+  (describe(verdict) == "the least possible") == (verdict == :best_possible)
+}
+
+fn describe_flaw(device: Device, trial: Trial) -> Text {
+  claim (result == "")
+    == (within_ranges(device.bands, trial.steps) and under_ceiling(device.curve, trial.response))
+
+  if not trial.is_in_range(device.bands) {
     " (not valid: a step is out of range)"
-  } else if fitted.by_band.first_whistle(device.curve) is not none {
+  } else if trial.first_whistle(device.curve) is not none {
     " (not valid: it passes the ceiling)"
   } else {
     ""
   }
+}
 
+fn summary(device: Device, fitted: Fit) -> Text {
+  // Each line has its own setting's worst error, which `worst_error` claims is the furthest miss.
+  spec old_worst = level_text(fitted.by_band.worst_error(device.curve).units)
+  spec new_worst = level_text(fitted.joint.worst_error(device.curve).units)
+  claim result
+    == "Old worst error: "
+      + old_worst
+      + " dB"
+      + describe_flaw(device, fitted.by_band)
+      + "\nNew worst error: "
+      + new_worst
+      + " dB ("
+      + describe(fitted.verdict)
+      + ")\n"
+
+  flaw = describe_flaw(device, fitted.by_band)
   "Old worst error: {fitted.by_band.worst_error(device.curve)} dB{flaw}\n"
     + "New worst error: {fitted.joint.worst_error(device.curve)} dB ({describe(fitted.verdict)})\n"
 }
 
 pub fn render(device: Device, fitted: Fit) -> Text {
+  claim result
+    == settings_table(device, fitted)
+      + "\n"
+      + errors_table(device, fitted)
+      + "\n"
+      + summary(device, fitted)
+
   [settings_table(device, fitted), errors_table(device, fitted), summary(device, fitted)].join("\n")
 }
