@@ -1,6 +1,7 @@
 // These tests run the real main, and the real C code, on a simulated machine.
 import server/scenarios { CommandResult, run_command, start_command, write_file }
-import ./helpers { OddModule }
+import ./device { Decibels, Hertz, Step }
+import ./helpers { OddModule, Sketch, plain_best_score, plain_score }
 import ./old_module { OldModule }
 
 const bands = """
@@ -55,6 +56,83 @@ test "an old setting that whistles is marked" with scenarios {
 
         """,
     }
+  })
+}
+
+// Writes the bands from high to low, and the pitches as they come. The command has to sort both.
+fn write_device(device: Device) {
+  var band_rows = "name,center_hz,width_octaves,step_db,min_step,max_step\n", curve_rows = ""
+  for band in device.bands.sorted_by(band => -band.center_hz) {
+    band_rows.add("{band.name},{band.center_hz},{band.width_octaves},{band.step_db},")
+    band_rows.add("{band.min_step},{band.max_step}\n")
+  }
+
+  for pitch in device.curve {
+    curve_rows.add("{pitch.hz},{pitch.base_db},{pitch.target_db},{pitch.ceiling_db}\n")
+  }
+
+  write_file("bands", band_rows)
+  write_file("curve", curve_header + curve_rows)
+}
+
+// The words of each line of a table, below its headings.
+fn read_table(text: Str) -> List<List<Text>> {
+  text.lines()[1..].map(line => line.words().map(word => "{word}"))
+}
+
+fn read_steps(rows: [List<Text>], column: Size) -> List<Step> {
+  rows.map(row => row[column].to_int() else panic("a step is a whole number"))
+}
+
+fn check_report(device: Device, output: Str, least_error: Decibels) {
+  [settings, pitches, summary] = output.split_text("\n\n").list() else panic("it has three parts")
+  band_rows = read_table(settings)
+  expect band_rows.size == device.bands.size
+  for i, band in device.bands {
+    expect band_rows[i][0] == band.name and Hertz.read(band_rows[i][1]) == band.center_hz
+    expect band_rows[i][2..6].join(" ") == "{band.step_db} {band.min_step} to {band.max_step}"
+  }
+
+  (old_steps, new_steps) = (read_steps(band_rows, 6), read_steps(band_rows, 7))
+  curve = device.curve.sorted_by(pitch => pitch.hz)
+  expect old_steps == OldModule.adjust(device.bands, curve)
+  expect plain_score(device, new_steps)?.0 == least_error
+
+  old_gains = OldModule.response(device.bands, old_steps, curve)
+  new_gains = OldModule.response(device.bands, new_steps, curve)
+  pitch_rows = read_table(pitches)
+  expect pitch_rows.size == curve.size
+  var old_worst = Decibels(0), flaw = ""
+  for at, pitch in curve {
+    (old_error, new_error) = (old_gains[at] - pitch.target_db, new_gains[at] - pitch.target_db)
+    whistles = old_gains[at] > pitch.ceiling_db
+    expect Hertz.read(pitch_rows[at][0]) == pitch.hz
+    expect pitch_rows[at][1..7].filter_map(cell => Decibels.read(cell))
+      == [pitch.target_db, pitch.ceiling_db, old_gains[at], old_error, new_gains[at], new_error]
+    expect pitch_rows[at][7..].join(" ") == if whistles { "old whistles" } else { "" }
+    old_worst = max(old_worst, old_error.abs())
+    if whistles { flaw = " (not valid: it passes the ceiling)" }
+  }
+
+  expect summary
+    == "Old worst error: {old_worst} dB{flaw}\n"
+      + "New worst error: {least_error} dB (the least possible)\n"
+}
+
+test "any small device's report reads back as the C module's answers" (sketch: Sketch)
+    with scenarios {
+  device = sketch.device()
+  scenarios.run(main, autostart: false, () => {
+    write_device(device)
+    ended = run_command("bands curve")
+    if plain_best_score(device) is some((least_error, _)) {
+      expect ended.exit_code == 0 and ended.stderr == ""
+      check_report(device, ended.stdout, least_error)
+    } else {
+      expect ended.exit_code == 1 and ended.stdout == ""
+    }
+
+    expect run_command("bands curve") == ended
   })
 }
 
