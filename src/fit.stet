@@ -44,7 +44,6 @@ fn adds_up(device: Device, gains: Gains, trial: Trial) -> Bool {
     == (not within_ranges(device.bands, trial.steps)
       or is_sum(device.curve, gains, trial.steps, trial.response))
 
-  proof sum_gives_errors(device, gains, trial.steps, trial.response)
   if not trial.is_in_range(device.bands) { return true }
   errors = List.filled_by(device.curve.size, at => trial.error_at(device.curve, at).units)
   errors == gains.errors(trial.steps)

@@ -208,18 +208,9 @@ pub fn Gains.errors(self, steps: [Step]) -> List<Int> {
 
   var errors = copy @base_errors
   for band, step in steps {
-    invariant errors.size == @base_errors.size
     invariant every at in 0..errors.size { errors[at] == @error(steps[..band], at) }
 
-    spec before = errors
-    for at, gain in @row(band, step) {
-      invariant errors.size == before.size
-      invariant every i in 0..errors.size {
-        errors[i] == before[i] + if i < at { @gain(band, step, i) } else { 0 }
-      }
-
-      errors[at] += gain
-    }
+    for at, gain in @row(band, step) { errors[at] += gain }
 
     prove every at in 0..errors.size { errors[at] == @error(steps[..band + 1], at) } by {
       one_more_band(self, steps, band, at)

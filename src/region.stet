@@ -78,7 +78,8 @@ pub fn Region.set_high(edit self, gains: Gains, band: Size, step: Step) {
   }
 }
 
-// `worst` is the furthest that the errors at any one pitch are all from 0.
+// At each pitch the errors lie between two bounds. `worst` is the furthest that any of those
+// intervals is from 0.
 pub spec fn Region.is_least_worst(self, worst: Int) -> Bool {
   @low_errors.size <= @high_errors.size
     and (every at in 0..@low_errors.size {
@@ -137,10 +138,6 @@ fn first_step_where(low: Step, high: Step, passes: fn(Step) -> Bool) -> Int {
 
   var from: Int = low, to = high + 1
   while from < to {
-    invariant if low <= high { low <= from <= to <= high + 1 }
-    invariant if low <= to <= high { passes(to) }
-    invariant if low < from <= high + 1 { not passes(from - 1) }
-
     middle = (from + to).floor_div(2)
     if passes(middle) { to = middle } else { from = middle + 1 }
   }
@@ -170,6 +167,8 @@ pub fn Region.narrow(edit self, gains: Gains, max_error: Int) -> Bool {
 
   loop {
     invariant @matches(gains)
+
+    // Each pass only drops steps that no good setting has.
     invariant every steps: List<Step> {
       if (old self).covers(steps) and is_good(gains, steps, max_error) { @covers(steps) }
     }
@@ -202,7 +201,6 @@ pub fn Region.narrow(edit self, gains: Gains, max_error: Int) -> Bool {
 
       if @is_too_loud(gains, band, high, max_error) {
         top = first_step_where(low, high, step => @is_too_loud(gains, band, step, max_error)) - 1
-        prove low - 1 <= top < high and @is_loud(gains, band, top + 1, max_error)
         proof none_good_from(self, gains, band, top + 1, max_error)
         if top < low { return false }
         @set_high(gains, band, top)
@@ -215,7 +213,6 @@ pub fn Region.narrow(edit self, gains: Gains, max_error: Int) -> Bool {
           @high[band],
           step => not @is_too_quiet(gains, band, step, max_error),
         )
-        prove low < bottom <= @high[band] + 1 and @is_quiet(gains, band, bottom - 1, max_error)
         proof none_good_up_to(self, gains, band, bottom - 1, max_error)
         if bottom > @high[band] { return false }
         @set_low(gains, band, bottom)

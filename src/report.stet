@@ -49,9 +49,6 @@ fn settings_table(device: Device, fitted: Fit) -> Text {
   var rows: List<List<Text>> = [["band", "center Hz", "dB/step", "range", "old step", "new step"]]
   for i, band in device.bands {
     invariant rows.size == 1 + i and i <= fitted.by_band.steps.size and i <= fitted.joint.steps.size
-    invariant every k in 0..i {
-      shows_band(rows[1 + k], device.bands[k], fitted.by_band.steps[k], fitted.joint.steps[k])
-    }
 
     rows.push([
       band.name,

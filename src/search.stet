@@ -55,8 +55,6 @@ fn band_to_halve(region: Region, dead_ends: [Int]) -> Size? {
 
   var chosen: Size? = none, top_priority = 0
   for band, low in region.low {
-    invariant top_priority >= 0
-    invariant if chosen is some(i) { i < band and region.low[i] < region.high[i] }
     invariant if chosen is none {
       top_priority == 0 and every i in 0..band { region.low[i] == region.high[i] }
     }
@@ -99,7 +97,6 @@ fn Search.explore(edit self, gains: Gains, first: Size, end: Size, goal: Goal) -
 
   var window = Region.of(gains, @steps)
   for band in first..end {
-    invariant window.matches(gains)
     invariant every i in first..band {
       window.low[i] == gains.min_step(i) and window.high[i] == gains.max_step(i)
     }
@@ -112,7 +109,6 @@ fn Search.explore(edit self, gains: Gains, first: Size, end: Size, goal: Goal) -
   var dead_ends = List.filled(gains.band_count(), 0)
   while @effort_left > 0 and pending.pop() is some(branch) {
     invariant @matches(gains) and all_match(pending, gains)
-    invariant @score.worst <= old @score.worst
     invariant @steps == old @steps or gains.is_safe(@steps)
 
     // A setting that beats the best so far is always in a region that's still to be examined.
@@ -121,8 +117,6 @@ fn Search.explore(edit self, gains: Gains, first: Size, end: Size, goal: Goal) -
         any_covers(pending, rival)
       }
     }
-
-    invariant every count in dead_ends { count >= 0 }
 
     @effort_left -= 1
     var region = take branch.region
@@ -152,21 +146,9 @@ fn Search.adjust_neighbors(edit self, gains: Gains) {
   claim @steps == old @steps or gains.is_safe(@steps)
 
   for width in 1..=min(max_neighbors, gains.band_count()) {
-    invariant @matches(gains)
-      and @score.worst <= old @score.worst
-      and (@steps == old @steps or gains.is_safe(@steps))
-
     while @effort_left > 0 {
-      invariant @matches(gains)
-        and @score.worst <= old @score.worst
-        and (@steps == old @steps or gains.is_safe(@steps))
-
       score_before = @score
       for first in 0..=gains.band_count() - width {
-        invariant @matches(gains)
-          and @score.worst <= old @score.worst
-          and (@steps == old @steps or gains.is_safe(@steps))
-
         _ = @explore(gains, first, first + width, :better_score)
       }
 

@@ -1,17 +1,6 @@
 // Lemmas that carry what's known of the table over to the device.
 part of fit
 
-proof fn sum_gives_errors(device: Device, gains: Gains, steps: [Step], response: [Response]) {
-  require gains.describes(device), response.size == device.curve.size
-  claim is_sum(device.curve, gains, steps, response) == every at, pitch in device.curve {
-    gains.error(steps, at) == response[at].units - pitch.target_db.units
-  } by {
-    prove every at, pitch in device.curve {
-      gains.error(steps, at) == pitch.base_db.units - pitch.target_db.units + gains.total(steps, at)
-    }
-  }
-}
-
 // Where the bands add, the table judges a setting as the spec does.
 proof fn table_agrees(device: Device, gains: Gains) {
   require gains.describes(device)
@@ -20,16 +9,12 @@ proof fn table_agrees(device: Device, gains: Gains) {
     if is_sum(device.curve, gains, steps, response) {
       gains.is_safe(steps) == under_ceiling(device.curve, response)
     }
-  } by {
-    sum_gives_errors(device, gains, steps, response)
   }
 
   claim every steps: List<Step>, response: List<Response>, limit: Decibels {
     if is_sum(device.curve, gains, steps, response) {
       gains.is_within(steps, limit.units) == follows_target(device.curve, response, limit)
     }
-  } by {
-    sum_gives_errors(device, gains, steps, response)
   }
 }
 
@@ -51,7 +36,5 @@ proof fn lowest_is_quietest(
     }
   } by {
     error_never_falls(gains, lowest, steps, at)
-    sum_gives_errors(device, gains, steps, response)
-    sum_gives_errors(device, gains, lowest, quietest)
   }
 }

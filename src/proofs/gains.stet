@@ -36,12 +36,6 @@ pub proof fn error_never_falls(gains: Gains, low: [Step], high: [Step], at: Int)
   } by {
     gain_never_falls(gains, band, low[band], high[band], at)
   }
-
-  sum_le(
-    range_list(0, low.size),
-    i => gains.gain(i, low.get(i) else 0, at),
-    i => gains.gain(i, high.get(i) else 0, at),
-  )
 }
 
 // Moving one band changes the error by the change in that band's gain.

@@ -22,6 +22,7 @@ proof fn ends_bound_errors(region: Region, gains: Gains, steps: [Step], at: Int)
   require region.matches(gains), region.covers(steps), 0 <= at < gains.base_errors.size
   claim region.low_errors[at] <= gains.error(steps, at) <= region.high_errors[at]
 
+  // The setting is reached by turning up from the low end, and the high end by turning up from it.
   error_never_falls(gains, region.low, steps, at)
   error_never_falls(gains, steps, region.high, at)
 }
