@@ -194,6 +194,9 @@ pub fn fit(device: Device, effort: Effort) -> Fit {
     }
   }
 
+  // A table's gains never fall, and it doesn't go on without one.
+  claim fails FallingGain(_) or any Gains.measure(measured) returned _ { measured == device }
+
   // This goes first, since the lowest setting is only the quietest if no band's gain falls.
   gains = Gains.measure(device)
   by_band = Trial.run(device, OldModule.adjust(device.bands, device.curve))
