@@ -4,6 +4,9 @@
 - **Where is the old C module?** SPEC.md speaks of one, but none came with it. legacy/ holds a
   stand-in that was written from the spec's description, so its numbers aren't the prototype's.
   Put the real module there before anyone relies on a result.
+- **Do the real module's bands add, to the hundredth of a dB?** Rule 5 rests on that, and only a few
+  settings are checked on each run. If they don't, even by rounding, the program will often say
+  "maybe not the least", or exit with 4 where it would have exited with 1.
 - **What makes an old setting "valid"?** It's taken to mean that every step is in range and the
   response is at or under the ceiling. An old setting that whistles is still printed, but the new
   one may then have a larger worst error, since the ceiling comes first.
