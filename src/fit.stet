@@ -114,8 +114,13 @@ pub fn fit(device: Device, effort: Effort) -> Fit {
   }
 
   // It only says that the bands don't add if they didn't.
-  claim if (succeeds and result.verdict == :bands_do_not_add)
-      or fails NoSafeSetting { is_certain: false, .. } {
+  claim if succeeds and result.verdict == :bands_do_not_add {
+    any Gains.measure(measured) returned gains {
+      measured == device and was_seen_not_to_add(device, gains)
+    }
+  }
+
+  claim if fails NoSafeSetting { is_certain: false, .. } {
     any Gains.measure(measured) returned gains {
       measured == device and was_seen_not_to_add(device, gains)
     }
@@ -204,6 +209,17 @@ pub fn fit(device: Device, effort: Effort) -> Fit {
   proposal = search.improve(gains, start.steps, effort)
   tried = Trial.run(device, proposal.steps)
   proof table_agrees(device, gains)
+
+  // Naming the three responses that could show it keeps the proof short.
+  prove if within_ranges(device.bands, by_band.steps)
+      and not is_sum(device.curve, gains, by_band.steps, by_band.response) {
+    was_seen_not_to_add(device, gains)
+  }
+
+  prove is_sum(device.curve, gains, start.steps, start.response)
+    or was_seen_not_to_add(device, gains)
+  prove is_sum(device.curve, gains, tried.steps, tried.response)
+    or was_seen_not_to_add(device, gains)
 
   if tried.is_valid(device) and tried.worst_error(device.curve) <= start.worst_error(device.curve) {
     bands_add = adds_up(device, gains, by_band)
