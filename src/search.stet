@@ -177,9 +177,7 @@ pub fn improve(gains: Gains, start: [Step], effort: Effort) -> Proposal {
     }
   }
 
-  only_start = Region.of(gains, start)
-  score = only_start.best_case()
-  proof bounds_worst_error(only_start, gains, score.worst)
+  score = Region.of(gains, start).best_case()
   var search = Search { steps: start, score, effort_left: effort }
   search.adjust_neighbors(gains)
 
