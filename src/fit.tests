@@ -98,6 +98,16 @@ test "nothing is called the best if the old setting showed that the bands don't 
   expect fitted.joint.steps == [3, 0] and fitted.verdict == :bands_do_not_add
 }
 
+// The old setting, the start and the proposal all add up. The lowest setting doesn't, and is exact.
+test "nothing is called the best if a setting on the way down showed that the bands don't add"
+    with OldModule = OddModule { resonance: 2.5, old_steps: [0, 2] } {
+  pitch = pitch_at(1000, 0.5, ceiling_db: 0.5)
+  device = Device { bands: [band_at(500, -1, 0), band_at(1000, -1, 2)], curve: [pitch] }
+  fitted = fit(device, plenty)
+  expect plain_score(device, [-1, -1])?.0 == 0 and fitted.joint.worst_error(device.curve) == 0.5
+  expect fitted.verdict == :bands_do_not_add
+}
+
 test "a lowest setting that whistles settles nothing if the bands don't add"
     with OldModule = OddModule { resonance: 3 } {
   pitch = pitch_at(1000, 0, ceiling_db: -1)
