@@ -37,6 +37,15 @@ spec fn was_seen_not_to_add(device: Device, gains: Gains) -> Bool {
   }
 }
 
+// Every setting in range that was tried gave that sum.
+spec fn every_trial_added(device: Device, gains: Gains) -> Bool {
+  every Trial.run(_, _) returned trial {
+    if within_ranges(device.bands, trial.steps) {
+      is_sum(device.curve, gains, trial.steps, trial.response)
+    }
+  }
+}
+
 // Whether the table gives the C module's response. It has no rows for steps that are out of range.
 fn adds_up(device: Device, gains: Gains, trial: Trial) -> Bool {
   proved require gains.describes(device), trial.response.size == device.curve.size
@@ -123,6 +132,15 @@ pub fn fit(device: Device, effort: Effort) -> Fit {
   claim if fails NoSafeSetting { is_certain: false, .. } {
     any Gains.measure(measured) returned gains {
       measured == device and was_seen_not_to_add(device, gains)
+    }
+  }
+
+  // It never speaks for the other settings after a response has shown that the bands don't add.
+  claim never uses OldModule.response except [Gains.measure, Trial.run]
+  claim if (succeeds and result.verdict != :bands_do_not_add)
+      or fails NoSafeSetting { is_certain: true, .. } {
+    any Gains.measure(measured) returned gains {
+      measured == device and every_trial_added(device, gains)
     }
   }
 
