@@ -37,52 +37,65 @@ spec fn was_seen_not_to_add(device: Device, gains: Gains) -> Bool {
   }
 }
 
-// Every setting in range that was tried gave that sum.
-spec fn every_trial_added(device: Device, gains: Gains) -> Bool {
-  every Trial.run(_, _) returned trial {
-    if within_ranges(device.bands, trial.steps) {
-      is_sum(device.curve, gains, trial.steps, trial.response)
-    }
-  }
+// The table gives the C module's response. It has no rows for steps that are out of range.
+spec fn matches_table(device: Device, gains: Gains, trial: Trial) -> Bool {
+  not within_ranges(device.bands, trial.steps)
+    or is_sum(device.curve, gains, trial.steps, trial.response)
 }
 
-// Whether the table gives the C module's response. It has no rows for steps that are out of range.
+spec fn every_trial_added(device: Device, gains: Gains) -> Bool {
+  every Trial.run(_, _) returned trial { matches_table(device, gains, trial) }
+}
+
 fn adds_up(device: Device, gains: Gains, trial: Trial) -> Bool {
   proved require gains.describes(device), trial.response.size == device.curve.size
-  claim result
-    == (not within_ranges(device.bands, trial.steps)
-      or is_sum(device.curve, gains, trial.steps, trial.response))
+  claim result == matches_table(device, gains, trial)
 
   if not trial.is_in_range(device.bands) { return true }
   errors = List.filled_by(device.curve.size, at => trial.error_at(device.curve, at).units)
   errors == gains.errors(trial.steps)
 }
 
+// A valid setting to search from. `bands_add` covers every setting that was tried on the way to it.
+type Start { trial: Trial, bands_add: Bool }
+
 // Returns the old setting if it's valid. Otherwise it turns every control down, a step at a time,
 // which keeps the old curve's shape for the search to start from.
-fn valid_start(device: Device, gains: Gains, by_band: Trial) -> Trial {
-  proved require gains.describes(device)
+fn valid_start(device: Device, gains: Gains, by_band: Trial) -> Start {
+  proved require gains.describes(device), by_band.response.size == device.curve.size
+  spec old_added = matches_table(device, gains, by_band)
+  claim if succeeds and result.bands_add { old_added and every_trial_added(device, gains) }
+  claim if succeeds and old_added and not result.bands_add { was_seen_not_to_add(device, gains) }
 
-  if by_band.is_valid(device) { return by_band }
+  var bands_add = adds_up(device, gains, by_band)
+  if by_band.is_valid(device) { return Start { trial: by_band, bands_add } }
 
   lowest = Trial.run(device, device.bands.map(band => band.min_step))
+  bands_add = bands_add and adds_up(device, gains, lowest)
   if lowest.first_whistle(device.curve) is some(at) {
     proof lowest_is_quietest(device, gains, lowest.steps, lowest.response, at)
-    is_certain = adds_up(device, gains, by_band) and adds_up(device, gains, lowest)
-    fail NoSafeSetting { pitch: device.curve[at], response: lowest.response[at], is_certain }
+    fail NoSafeSetting {
+      pitch: device.curve[at],
+      response: lowest.response[at],
+      is_certain: bands_add,
+    }
   }
 
   // At the latest, this ends at the lowest setting.
-  var start = by_band
-  while not start.is_valid(device) {
+  var trial = by_band
+  while not trial.is_valid(device) {
+    invariant if bands_add { old_added and every_trial_added(device, gains) }
+    invariant if old_added and not bands_add { was_seen_not_to_add(device, gains) }
+
     lowered: List<Step> = List.filled_by(device.bands.size, i => {
-      (start.steps[i] - 1).clamp(device.bands[i].min_step, device.bands[i].max_step)
+      (trial.steps[i] - 1).clamp(device.bands[i].min_step, device.bands[i].max_step)
     })
 
-    start = Trial.run(device, lowered)
+    trial = Trial.run(device, lowered)
+    bands_add = bands_add and adds_up(device, gains, trial)
   }
 
-  start
+  Start { trial, bands_add }
 }
 
 table verdict_on(bands_add: Bool, is_best: Bool) -> Verdict {
@@ -223,26 +236,20 @@ pub fn fit(device: Device, effort: Effort) -> Fit {
   // This goes first, since the lowest setting is only the quietest if no band's gain falls.
   gains = Gains.measure(device)
   by_band = Trial.run(device, OldModule.adjust(device.bands, device.curve))
-  start = valid_start(device, gains, by_band)
+  Start { trial: start, bands_add: added_so_far } = valid_start(device, gains, by_band)
   proposal = search.improve(gains, start.steps, effort)
   tried = Trial.run(device, proposal.steps)
   proof table_agrees(device, gains)
 
-  // Naming the three responses that could show it keeps the proof short.
-  prove if within_ranges(device.bands, by_band.steps)
-      and not is_sum(device.curve, gains, by_band.steps, by_band.response) {
-    was_seen_not_to_add(device, gains)
-  }
-
+  // Naming the responses that could show it keeps the proof short.
+  prove matches_table(device, gains, by_band) or was_seen_not_to_add(device, gains)
   prove is_sum(device.curve, gains, start.steps, start.response)
     or was_seen_not_to_add(device, gains)
   prove is_sum(device.curve, gains, tried.steps, tried.response)
     or was_seen_not_to_add(device, gains)
 
   if tried.is_valid(device) and tried.worst_error(device.curve) <= start.worst_error(device.curve) {
-    bands_add = adds_up(device, gains, by_band)
-      and adds_up(device, gains, start)
-      and adds_up(device, gains, tried)
+    bands_add = added_so_far and adds_up(device, gains, tried)
     return Fit { by_band, joint: tried, verdict: verdict_on(bands_add, proposal.is_best) }
   }
 
