@@ -116,6 +116,26 @@ test "a lowest setting that whistles settles nothing if the bands don't add"
   expect fit(device, plenty) fails NoSafeSetting { response: 1, is_certain: false, .. }
 }
 
+// A C module for one band, which keeps state between calls. Each answer is 1 dB above the last.
+shared type DriftingModule { drift: Decibels = 0 }
+
+DriftingModule is OldModule {
+  fn response(edit self, _bands: [Band], steps: [Step], curve: [Pitch]) -> List<Response> {
+    @drift += 1
+    if @drift > 100 { panic("it's still being asked") }
+    curve.map(pitch => pitch.base_db + Decibels(steps[0]) + @drift)
+  }
+
+  fn adjust(self, bands: [Band], _curve: [Pitch]) -> List<Step> { [bands[0].max_step] }
+}
+
+// The lowest setting would be safe as the sixth answer, which follows the table and the old
+// setting.
+test "a module whose answers drift isn't asked forever" with OldModule = DriftingModule {} {
+  device = Device { bands: [band_at(1000, 0, 3)], curve: [pitch_at(1000, 0, ceiling_db: 6)] }
+  expect fit(device, plenty) fails NoSafeSetting { is_certain: false, .. }
+}
+
 // The test runner can't record a call for each of 40,001 steps, so this keeps the top of one band's
 // range and the bottom of the other's. test/extremes.sh tries the whole range.
 test "a device at the ends of what the files allow is fitted or refused" (
