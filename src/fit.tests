@@ -116,24 +116,45 @@ test "a lowest setting that whistles settles nothing if the bands don't add"
   expect fit(device, plenty) fails NoSafeSetting { response: 1, is_certain: false, .. }
 }
 
-// A C module for one band, which keeps state between calls. Each answer is 1 dB above the last.
-shared type DriftingModule { drift: Decibels = 0 }
+type Drift = Int where -10 <= it <= 10
+type Drifts = List<Drift> where 1 <= it.size <= 10
+
+// A C module for one band, which keeps state between calls. Each answer is off by the next of its
+// drifts, in dB, and the last one stays. The table's calls have no base gain, and are spared.
+shared type DriftingModule { drifts: Drifts, calls: Size = 0 }
 
 DriftingModule is OldModule {
   fn response(edit self, _bands: [Band], steps: [Step], curve: [Pitch]) -> List<Response> {
-    @drift += 1
-    if @drift > 100 { panic("it's still being asked") }
-    curve.map(pitch => pitch.base_db + Decibels(steps[0]) + @drift)
+    if curve[0].base_db == 0 { return [Decibels(steps[0])] }
+    if @calls == 100 { panic("it's still being asked") }
+    drift = @drifts[min(@calls, @drifts.size - 1)]
+    @calls += 1
+    [curve[0].base_db + Decibels(steps[0] + drift)]
   }
 
   fn adjust(self, bands: [Band], _curve: [Pitch]) -> List<Step> { [bands[0].max_step] }
 }
 
-// The lowest setting would be safe as the sixth answer, which follows the table and the old
-// setting.
-test "a module whose answers drift isn't asked forever" with OldModule = DriftingModule {} {
-  device = Device { bands: [band_at(1000, 0, 3)], curve: [pitch_at(1000, 0, ceiling_db: 6)] }
-  expect fit(device, plenty) fails NoSafeSetting { is_certain: false, .. }
+const one_band = Device {
+  bands: [band_at(1000, 0, 3)],
+  curve: [Pitch { ..pitch_at(1000, 0, ceiling_db: 6), base_db: 5 }],
+}
+
+// The lowest setting would be safe as the second answer, but at no later time.
+test "a module whose answers drift isn't asked forever"
+    with OldModule = DriftingModule { drifts: [0, 1, 2] } {
+  expect fit(one_band, plenty) fails NoSafeSetting { is_certain: false, .. }
+}
+
+test "a fit ends with a safe response or a refusal, however the answers drift" (drifts: Drifts) {
+  with OldModule = DriftingModule { drifts } {
+    fitted = fit(one_band, plenty) catch NoSafeSetting { response, .. } {
+      expect response > 6
+      return
+    }
+
+    expect fitted.joint.response[0] <= 6
+  }
 }
 
 // The test runner can't record a call for each of 40,001 steps, so this keeps the top of one band's
