@@ -37,6 +37,16 @@ spec fn was_seen_not_to_add(device: Device, gains: Gains) -> Bool {
   }
 }
 
+// The C module gave this response to these steps.
+spec fn was_answered(device: Device, trial: Trial) -> Bool {
+  any OldModule.response(bands, steps, curve) returned response {
+    bands == device.bands
+      and curve == device.curve
+      and steps == trial.steps
+      and response == trial.response
+  }
+}
+
 // The table gives the C module's response. It has no rows for steps that are out of range.
 spec fn matches_table(device: Device, gains: Gains, trial: Trial) -> Bool {
   not within_ranges(device.bands, trial.steps)
@@ -60,32 +70,29 @@ fn adds_up(device: Device, gains: Gains, trial: Trial) -> Bool {
 type Start { trial: Trial, bands_add: Bool }
 
 // Returns the old setting if it's valid. Otherwise it turns every control down, a step at a time,
-// which keeps the old curve's shape for the search to start from.
+// which keeps the old curve's shape for the search. It gives up at the lowest setting.
 fn valid_start(device: Device, gains: Gains, by_band: Trial) -> Start {
   proved require gains.describes(device), by_band.response.size == device.curve.size
   spec old_added = matches_table(device, gains, by_band)
   claim if succeeds and result.bands_add { old_added and every_trial_added(device, gains) }
   claim if succeeds and old_added and not result.bands_add { was_seen_not_to_add(device, gains) }
 
-  var bands_add = adds_up(device, gains, by_band)
-  if by_band.is_valid(device) { return Start { trial: by_band, bands_add } }
-
-  lowest = Trial.run(device, device.bands.map(band => band.min_step))
-  bands_add = bands_add and adds_up(device, gains, lowest)
-  if lowest.first_whistle(device.curve) is some(at) {
-    proof lowest_is_quietest(device, gains, lowest.steps, lowest.response, at)
-    fail NoSafeSetting {
-      pitch: device.curve[at],
-      response: lowest.response[at],
-      is_certain: bands_add,
-    }
-  }
-
-  // At the latest, this ends at the lowest setting.
-  var trial = by_band
+  lowest = device.bands.map(band => band.min_step)
+  var trial = by_band, bands_add = adds_up(device, gains, by_band)
   while not trial.is_valid(device) {
+    invariant trial == by_band or (not by_band.is_valid(device) and was_answered(device, trial))
+    invariant if bands_add { matches_table(device, gains, trial) }
     invariant if bands_add { old_added and every_trial_added(device, gains) }
     invariant if old_added and not bands_add { was_seen_not_to_add(device, gains) }
+
+    if trial.steps == lowest and trial.first_whistle(device.curve) is some(at) {
+      proof lowest_is_quietest(device, gains, lowest, trial.response, at)
+      fail NoSafeSetting {
+        pitch: device.curve[at],
+        response: trial.response[at],
+        is_certain: bands_add,
+      }
+    }
 
     lowered: List<Step> = List.filled_by(device.bands.size, i => {
       (trial.steps[i] - 1).clamp(device.bands[i].min_step, device.bands[i].max_step)
@@ -164,23 +171,8 @@ pub fn fit(device: Device, effort: Effort) -> Fit {
     }
   }
 
-  claim if succeeds {
-    any OldModule.response(bands, steps, curve) returned response {
-      bands == device.bands
-        and curve == device.curve
-        and steps == result.by_band.steps
-        and response == result.by_band.response
-    }
-  }
-
-  claim if succeeds {
-    any OldModule.response(bands, steps, curve) returned response {
-      bands == device.bands
-        and curve == device.curve
-        and steps == result.joint.steps
-        and response == result.joint.response
-    }
-  }
+  claim if succeeds { was_answered(device, result.by_band) }
+  claim if succeeds { was_answered(device, result.joint) }
 
   // It only says that there's no safe setting if the lowest one whistles, and it gives a pitch
   // where that happens and the response there.
