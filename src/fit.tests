@@ -84,6 +84,14 @@ test "a proposal that really whistles, or is really worse, is turned down"
   expect fitted.joint.steps == [0, 0] and fitted.verdict == :bands_do_not_add
 }
 
+// By the table, 14 steps in all are right at the ceiling. They really give 14.01 dB.
+test "the search isn't wasted if its proposal passes the ceiling by a rounding error"
+    with OldModule = OddModule { resonance: 0.01 } {
+  curve = [pitch_at(1000, 14, ceiling_db: 14)]
+  fitted = fit(Device { bands: [band_at(500), band_at(1000)], curve }, plenty)
+  expect fitted.joint.response == [13.01] and fitted.verdict == :bands_do_not_add
+}
+
 test "a proposal that helps less than expected isn't called the best"
     with OldModule = OddModule { resonance: 3 } {
   device = Device { bands: [band_at(500, 0, 4), band_at(1000, 0, 4)], curve: [pitch_at(1000, 8)] }
