@@ -1,7 +1,8 @@
 import ./device { Band, Curve }
 import ./gains { FallingGain }
 import ./helpers {
-  OddModule, Sketch, band_at, pitch_at, plain_best_score, plain_score, safe_settings, wide_device,
+  OddModule, RoundingModule, Sketch, band_at, every_setting, pitch_at, plain_best_score,
+  plain_score, safe_settings, wide_device,
 }
 
 const plenty = 1_000_000
@@ -90,6 +91,34 @@ test "the search isn't wasted if its proposal passes the ceiling by a rounding e
   curve = [pitch_at(1000, 14, ceiling_db: 14)]
   fitted = fit(Device { bands: [band_at(500), band_at(1000)], curve }, plenty)
   expect fitted.joint.response == [13.01] and fitted.verdict == :bands_do_not_add
+}
+
+// Puts the target and the ceiling where the bands' own gains add up to for these steps.
+fn aimed_at(device: Device, steps: [Step]) -> Device {
+  var aimed = copy device
+  for edit pitch in aimed.curve {
+    var level = pitch.base_db
+    for i, band in device.bands {
+      level += OldModule.response([band], [steps[i]], [pitch])[0] - pitch.base_db
+    }
+
+    (pitch.target_db, pitch.ceiling_db) = (level, level)
+  }
+
+  aimed
+}
+
+// Rounding can cost a hundredth of a dB for each band, once in the table and once in the margin.
+test "a module that rounds differently costs no more than its rounding" (sketch: Sketch, pick: Size)
+    with OldModule = RoundingModule {} {
+  settings = every_setting(sketch.device().bands)
+  device = aimed_at(sketch.device(), settings[pick % settings.size])
+  slack = Decibels.units(2 * device.bands.size)
+  lower_curve = device.curve.map(pitch => Pitch { ..pitch, ceiling_db: pitch.ceiling_db - slack })
+  (least_error, _) = plain_best_score(Device { ..device, curve: lower_curve }) else return
+
+  (error, _) = plain_score(device, fit(device, plenty).joint.steps) else panic("it whistles")
+  expect error <= least_error + slack
 }
 
 test "a proposal that helps less than expected isn't called the best"

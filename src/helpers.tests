@@ -1,4 +1,4 @@
-// Devices, plain models and a fake C module for the other tests.
+// Devices, plain models and fake C modules for the other tests.
 import random
 import ./device { Band, Decibels, Device, Frequency, Hertz, Level, Octaves, Pitch, Step }
 import ./old_module { OldModule, Response }
@@ -171,4 +171,31 @@ pub OddModule is OldModule {
   }
 
   fn adjust(self, _bands: [Band], _curve: [Pitch]) -> List<Step> { @old_steps }
+}
+
+// A band's gain in hundredths of a dB, with no rounding and no C. It's the textbook peaking filter,
+// H(s) = (s^2 + s A / Q + 1) / (s^2 + s / (A Q) + 1), which legacy/ works out another way.
+pub fn exact_gain(band: Band, step: Step, pitch: Pitch) -> F64 {
+  a = F64(10).pow(F64(band.step_db.units * step) / 4000.0)
+  upper_edge = F64(2).pow(F64(band.width_octaves.units) / 2000.0)
+  ratio = F64(pitch.hz.units) / F64(band.center_hz.units)
+  real = 1.0 - ratio * ratio
+  imaginary = ratio * (upper_edge - 1.0 / upper_edge)
+  2000.0 * (real.hypot(imaginary * a) / real.hypot(imaginary / a)).log10()
+}
+
+// Like the stand-in, but it rounds the total and not each band's part, so its bands only nearly
+// add.
+pub data RoundingModule {}
+
+pub RoundingModule is OldModule {
+  fn response(self, bands: [Band], steps: [Step], curve: [Pitch]) -> List<Response> {
+    curve.map(pitch => {
+      var total = 0.0
+      for i, band in bands { total += exact_gain(band, steps[i], pitch) }
+      pitch.base_db + Decibels.units(total.round().to_int() else panic("it's small"))
+    })
+  }
+
+  fn adjust(self, bands: [Band], _curve: [Pitch]) -> List<Step> { bands.map(band => band.min_step) }
 }

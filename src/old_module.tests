@@ -1,6 +1,6 @@
 // These tests call the real C code, in its sandbox.
 import ./device { Hertz, Octaves }
-import ./helpers { Sketch, band_at, every_setting, pitch_at }
+import ./helpers { Sketch, band_at, every_setting, exact_gain, pitch_at }
 
 test "a band has its full gain at its center, and half at its edges" {
   curve = [pitch_at(500), pitch_at(1000), pitch_at(2000), pitch_at(1_000_000)]
@@ -47,17 +47,6 @@ test "a band's gain is known away from its center and edges, at any width" {
     == [-0.01, -7.22, -17.56, -15.46, -0.41]
   expect OldModule.response([Band { ..narrow, width_octaves: 4.5, step_db: 5 }], [12], curve)
     == [11.5, 43.74, 58.76, 54.58, 27.25]
-}
-
-// A band's gain in hundredths of a dB, with no rounding and no C. It's the textbook peaking filter,
-// H(s) = (s^2 + s A / Q + 1) / (s^2 + s / (A Q) + 1), which legacy/ works out another way.
-fn exact_gain(band: Band, step: Step, pitch: Pitch) -> F64 {
-  a = F64(10).pow(F64(band.step_db.units * step) / 4000.0)
-  upper_edge = F64(2).pow(F64(band.width_octaves.units) / 2000.0)
-  ratio = F64(pitch.hz.units) / F64(band.center_hz.units)
-  real = 1.0 - ratio * ratio
-  imaginary = ratio * (upper_edge - 1.0 / upper_edge)
-  2000.0 * (real.hypot(imaginary * a) / real.hypot(imaginary / a)).log10()
 }
 
 // A band and a pitch anywhere in or near the range of hearing, at up to 200 dB either way.
