@@ -5,8 +5,10 @@
   stand-in that was written from the spec's description, so its numbers aren't the prototype's.
   Put the real module there before anyone relies on a result.
 - **Do the real module's bands add, to the hundredth of a dB?** Rule 5 rests on that, and only a few
-  settings are checked on each run. If they don't, even by rounding, the program will often say
-  "maybe not the least", or exit with 4 where it would have exited with 1.
+  settings are checked on each run. If they don't, even by rounding, the program will nearly always
+  say "maybe not the least", or exit with 4 where it would have exited with 1. Rounding costs little
+  else. But if they're further off, as with compression, the new setting may be no more than the old
+  one turned down, and the search would have to call the module for each setting in place of a table.
 - **What makes an old setting "valid"?** It's taken to mean that every step is in range and the
   response is at or under the ceiling. An old setting that whistles is still printed, but the new
   one may then have a larger worst error, since the ceiling comes first.
@@ -29,6 +31,9 @@
 - The same files and `--effort` always give the same setting.
 - A response is worked out to a hundredth of a dB, with each band's part rounded to the nearest.
   No margin is added to the ceiling, and nothing is checked between the measured pitches.
+- If the C module shows that the search's proposal whistles or is worse than its start, the search
+  runs once more, and stays under the ceiling by 0.01 dB for each band. If that fails too, the new
+  setting is the old one, with every control turned down until it's safe.
 - A target may be above its ceiling. The gap then counts as error.
 - Levels, and a control's gain at either end of its range, are from -200 to 200 dB. Levels and
   pitches have at most two decimal places, and widths three. Anything else is refused, not rounded.

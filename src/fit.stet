@@ -105,6 +105,21 @@ fn valid_start(device: Device, gains: Gains, by_band: Trial) -> Start {
   Start { trial, bands_add }
 }
 
+fn can_replace(device: Device, start: Trial, tried: Trial) -> Bool {
+  tried.is_valid(device) and tried.worst_error(device.curve) <= start.worst_error(device.curve)
+}
+
+// A module that rounds its total, and not each band's part, can differ from the table by a
+// hundredth of a dB for each band. So this stays that far under the ceiling, or keeps `start` if
+// that fails too.
+fn search_with_margin(device: Device, gains: Gains, start: Trial, effort: Effort) -> Trial {
+  proved require gains.allows(start.steps)
+
+  proposal = search.improve(gains.with_margin(gains.band_count()), start.steps, effort)
+  tried = Trial.run(device, proposal.steps)
+  if can_replace(device, start, tried) { tried } else { start }
+}
+
 table verdict_on(bands_add: Bool, is_best: Bool) -> Verdict {
   false | _     => :bands_do_not_add
   true  | true  => :best_possible
@@ -240,11 +255,13 @@ pub fn fit(device: Device, effort: Effort) -> Fit {
   prove is_sum(device.curve, gains, tried.steps, tried.response)
     or was_seen_not_to_add(device, gains)
 
-  if tried.is_valid(device) and tried.worst_error(device.curve) <= start.worst_error(device.curve) {
+  if can_replace(device, start, tried) {
     bands_add = added_so_far and adds_up(device, gains, tried)
     return Fit { by_band, joint: tried, verdict: verdict_on(bands_add, proposal.is_best) }
   }
 
   // By the table, a proposal is always valid and no worse than its start, so the table was wrong.
-  Fit { by_band, joint: start, verdict: :bands_do_not_add }
+  prove was_seen_not_to_add(device, gains)
+  joint = search_with_margin(device, gains, start, effort)
+  Fit { by_band, joint, verdict: :bands_do_not_add }
 }

@@ -189,6 +189,13 @@ fn falls(below: [Int], above: [Int]) -> Bool {
   false
 }
 
+// The same table, with the ceiling `margin` lower at every pitch.
+pub fn Gains.with_margin(self, margin: Size) -> Gains {
+  claim every steps: List<Step> { result.allows(steps) == @allows(steps) }
+
+  Gains { ..self, ceiling_errors: @ceiling_errors.map(error => error - margin) }
+}
+
 pub fn Gains.band_count(self) -> Size { @bands.size }
 pub fn Gains.min_step(self, band: Size) -> Step { @bands[band].min_step }
 pub fn Gains.max_step(self, band: Size) -> Step { @bands[band].max_step }
