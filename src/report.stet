@@ -114,6 +114,10 @@ claim every verdict: Verdict {
   (describe(verdict) == "the least possible") == (verdict == :best_possible)
 }
 
+claim every verdict: Verdict {
+  describe(verdict).contains("don't add up") == (verdict == :bands_do_not_add)
+}
+
 fn describe_flaw(device: Device, trial: Trial) -> Text {
   claim (result == "")
     == (within_ranges(device.bands, trial.steps) and under_ceiling(device.curve, trial.response))
