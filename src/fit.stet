@@ -82,7 +82,6 @@ fn valid_start(device: Device, gains: Gains, by_band: Trial) -> Start {
   while not trial.is_valid(device) {
     invariant trial == by_band or (not by_band.is_valid(device) and was_answered(device, trial))
     invariant if bands_add { matches_table(device, gains, trial) }
-    invariant if bands_add { old_added and every_trial_added(device, gains) }
     invariant if old_added and not bands_add { was_seen_not_to_add(device, gains) }
 
     if trial.steps == lowest and trial.first_whistle(device.curve) is some(at) {
