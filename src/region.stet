@@ -1,6 +1,7 @@
 // A set of settings that the search can rule out all at once. Levels are in hundredths of a dB.
 part proofs/region
 
+import ./bounds { Bounds }
 import ./device { Step }
 import ./gains { Gains, error_never_falls, is_at_most, one_band_moved }
 
@@ -104,26 +105,24 @@ pub fn Region.best_case(self) -> Score {
 }
 
 // Whether `band` at `step` is too loud at some pitch, even with every other band at its lowest.
-fn Region.is_too_loud(self, gains: Gains, band: Size, step: Step, max_error: Int) -> Bool {
-  claim if @matches(gains) { result == @is_loud(gains, band, step, max_error) }
+fn Region.is_too_loud(self, gains: Gains, band: Size, step: Step, bounds: Bounds) -> Bool {
+  claim if @matches(gains) { result == @is_loud(gains, band, step, bounds) }
 
   lowest = gains.row(band, @low[band])
   for at, gain in gains.row(band, step) {
-    if @low_errors[at] - lowest[at] + gain > min(max_error, gains.ceiling_errors[at]) {
-      return true
-    }
+    if @low_errors[at] - lowest[at] + gain > bounds.loudest[at] { return true }
   }
 
   false
 }
 
 // Whether `band` at `step` is too quiet at some pitch, even with every other band at its highest.
-fn Region.is_too_quiet(self, gains: Gains, band: Size, step: Step, max_error: Int) -> Bool {
-  claim if @matches(gains) { result == @is_quiet(gains, band, step, max_error) }
+fn Region.is_too_quiet(self, gains: Gains, band: Size, step: Step, bounds: Bounds) -> Bool {
+  claim if @matches(gains) { result == @is_quiet(gains, band, step, bounds) }
 
   highest = gains.row(band, @high[band])
   for at, gain in gains.row(band, step) {
-    if @high_errors[at] - highest[at] + gain < -max_error { return true }
+    if @high_errors[at] - highest[at] + gain < bounds.quietest[at] { return true }
   }
 
   false
@@ -145,44 +144,35 @@ fn first_step_where(low: Step, high: Step, passes: fn(Step) -> Bool) -> Int {
   from
 }
 
-// The setting stays under the ceiling and within `max_error` of the target.
-pub spec fn is_good(gains: Gains, steps: [Step], max_error: Int) -> Bool {
-  gains.is_safe(steps) and gains.is_within(steps, max_error)
-}
-
-// Drops steps that can't be part of a setting that stays under the ceiling and within `max_error`
-// of the target. Returns false if there's no such setting here. True only means that there may be,
-// unless just one setting is left.
-pub fn Region.narrow(edit self, gains: Gains, max_error: Int) -> Bool {
-  proved require @matches(gains)
+// Drops steps that can't be part of a setting within the bounds. Returns false if there's no such
+// setting here. True only means that there may be, unless just one setting is left.
+pub fn Region.narrow(edit self, gains: Gains, bounds: Bounds) -> Bool {
+  proved require @matches(gains), bounds.loudest.size == gains.base_errors.size
   claim @matches(gains)
 
   // No setting that's good enough is dropped.
   claim every steps: List<Step> {
-    if (old self).covers(steps) and is_good(gains, steps, max_error) { result and @covers(steps) }
+    if (old self).covers(steps) and bounds.admits(gains, steps) { result and @covers(steps) }
   }
 
   // If one setting is left, it's good enough.
-  claim if result and @low == @high { is_good(gains, @low, max_error) }
+  claim if result and @low == @high { bounds.admits(gains, @low) }
 
   loop {
     invariant @matches(gains)
 
     // Each pass only drops steps that no good setting has.
     invariant every steps: List<Step> {
-      if (old self).covers(steps) and is_good(gains, steps, max_error) { @covers(steps) }
+      if (old self).covers(steps) and bounds.admits(gains, steps) { @covers(steps) }
     }
 
     for at, low_error in @low_errors {
-      invariant every i in 0..at {
-        max(@low_errors[i], -max_error)
-          <= min(@high_errors[i], min(max_error, gains.ceiling_errors[i]))
-      }
+      invariant every i in 0..at { not @is_outside(bounds, i) }
 
-      quietest = max(low_error, -max_error)
-      loudest = min(@high_errors[at], min(max_error, gains.ceiling_errors[at]))
+      quietest = max(low_error, bounds.quietest[at])
+      loudest = min(@high_errors[at], bounds.loudest[at])
       if quietest > loudest {
-        proof none_good_at(self, gains, max_error, at)
+        proof none_good_at(self, gains, bounds, at)
         return false
       }
     }
@@ -193,27 +183,24 @@ pub fn Region.narrow(edit self, gains: Gains, max_error: Int) -> Bool {
       invariant @matches(gains)
       invariant has_shrunk or self == checked
       invariant every steps: List<Step> {
-        if (old self).covers(steps) and is_good(gains, steps, max_error) { @covers(steps) }
+        if (old self).covers(steps) and bounds.admits(gains, steps) { @covers(steps) }
       }
 
       (low, high) = (@low[band], @high[band])
       if low == high { continue }
 
-      if @is_too_loud(gains, band, high, max_error) {
-        top = first_step_where(low, high, step => @is_too_loud(gains, band, step, max_error)) - 1
-        proof none_good_from(self, gains, band, top + 1, max_error)
+      if @is_too_loud(gains, band, high, bounds) {
+        top = first_step_where(low, high, step => @is_too_loud(gains, band, step, bounds)) - 1
+        proof none_good_from(self, gains, band, top + 1, bounds)
         if top < low { return false }
         @set_high(gains, band, top)
         has_shrunk = true
       }
 
-      if @is_too_quiet(gains, band, low, max_error) {
-        bottom = first_step_where(
-          low,
-          @high[band],
-          step => not @is_too_quiet(gains, band, step, max_error),
-        )
-        proof none_good_up_to(self, gains, band, bottom - 1, max_error)
+      if @is_too_quiet(gains, band, low, bounds) {
+        bottom =
+          first_step_where(low, @high[band], step => not @is_too_quiet(gains, band, step, bounds))
+        proof none_good_up_to(self, gains, band, bottom - 1, bounds)
         if bottom > @high[band] { return false }
         @set_low(gains, band, bottom)
         has_shrunk = true

@@ -23,7 +23,7 @@ test "the target, the ceiling and the other bands all narrow a band's range" {
 
   gains = Gains.measure(device)
   var region = whole_range(device, gains)
-  expect region.narrow(gains, 200)
+  expect region.narrow(gains, Bounds.of(gains, 200))
   expect region.low == [1, 0] and region.high == [6, 2]
 }
 
@@ -40,10 +40,10 @@ test "narrowing keeps every setting that's good enough" (sketch: Sketch) {
 
     var alone = Region.of(gains, steps), region = whole_range(device, gains)
     expect alone.best_case() == Score { worst, squares: errors.sum(error => i128(error * error)) }
-    expect alone.narrow(gains, worst) == is_safe
-    expect not alone.narrow(gains, worst - 1)
+    expect alone.narrow(gains, Bounds.of(gains, worst)) == is_safe
+    expect not alone.narrow(gains, Bounds.of(gains, worst - 1))
     if is_safe {
-      expect region.narrow(gains, worst) and region.has(steps)
+      expect region.narrow(gains, Bounds.of(gains, worst)) and region.has(steps)
       expect region.best_case() <= alone.best_case()
     }
   }
@@ -57,6 +57,6 @@ test "a ceiling that's too far below the target rules out a region at once" {
 
   gains = Gains.measure(device)
   var region = whole_range(device, gains)
-  expect region.narrow(gains, 200)
-  expect not region.narrow(gains, 199)
+  expect region.narrow(gains, Bounds.of(gains, 200))
+  expect not region.narrow(gains, Bounds.of(gains, 199))
 }

@@ -1,8 +1,9 @@
 // Looks for a better setting by changing neighboring controls together. For each window of
 // neighbors, a branch and bound finds their best steps while the other controls stay as they are.
+import ./bounds { Bounds }
 import ./device { Step }
 import ./gains { Gains, is_at_most }
-import ./region { Region, Score, bounds_worst_error, is_good }
+import ./region { Region, Score, bounds_worst_error }
 
 // On trial devices, windows of this size cost little, and wider ones seldom found more.
 const max_neighbors = 8
@@ -36,10 +37,23 @@ spec fn Search.matches(self, gains: Gains) -> Bool {
   gains.allows(@steps) and gains.is_within(@steps, @score.worst)
 }
 
+// The setting stays under the ceiling and within `max_error` of the target.
+spec fn is_good(gains: Gains, steps: [Step], max_error: Int) -> Bool {
+  gains.is_safe(steps) and gains.is_within(steps, max_error)
+}
+
 // By the table, every setting in range either whistles or is at least `worst` off at some pitch.
 spec fn nothing_beats(gains: Gains, worst: Int) -> Bool {
   every rival: List<Step> {
     if gains.allows(rival) { not is_good(gains, rival, worst - 1) }
+  }
+}
+
+// What a setting has to stay within to reach the goal.
+fn Goal.bounds(self, gains: Gains, to_beat: Score) -> Bounds {
+  match self {
+    :better_score => Bounds.of(gains, to_beat.worst)
+    :smaller_worst => Bounds.of(gains, to_beat.worst - 1)
   }
 }
 
@@ -107,6 +121,7 @@ fn Search.explore(edit self, gains: Gains, first: Size, end: Size, goal: Goal) -
 
   var pending: List<Branch> = [Branch { region: window, band: first }]
   var dead_ends = List.filled(gains.band_count(), 0)
+  var bounds = goal.bounds(gains, @score)
   while @effort_left > 0 and pending.pop() is some(branch) {
     invariant @matches(gains) and all_match(pending, gains)
     invariant @steps == old @steps or gains.is_safe(@steps)
@@ -120,8 +135,7 @@ fn Search.explore(edit self, gains: Gains, first: Size, end: Size, goal: Goal) -
 
     @effort_left -= 1
     var region = take branch.region
-    max_error = if goal is :smaller_worst { @score.worst - 1 } else { @score.worst }
-    if not region.narrow(gains, max_error) {
+    if not region.narrow(gains, bounds) {
       dead_ends[branch.band] += 1
       continue
     }
@@ -133,6 +147,7 @@ fn Search.explore(edit self, gains: Gains, first: Size, end: Size, goal: Goal) -
       push_halves(edit pending, gains, region, band, @steps[band])
     } else {
       (@steps, @score) = (region.low, best_case)
+      bounds = goal.bounds(gains, @score)
     }
   }
 

@@ -2,15 +2,24 @@
 part of region
 
 // What `is_too_loud` finds.
-spec fn Region.is_loud(self, gains: Gains, band: Int, step: Int, max_error: Int) -> Bool {
+spec fn Region.is_loud(self, gains: Gains, band: Int, step: Int, bounds: Bounds) -> Bool {
   any at in 0..gains.base_errors.size {
-    moved_error(gains, @low, band, step, at) > min(max_error, gains.ceiling_errors[at])
+    bounds.is_above(at, moved_error(gains, @low, band, step, at))
   }
 }
 
 // What `is_too_quiet` finds.
-spec fn Region.is_quiet(self, gains: Gains, band: Int, step: Int, max_error: Int) -> Bool {
-  any at in 0..gains.base_errors.size { moved_error(gains, @high, band, step, at) < -max_error }
+spec fn Region.is_quiet(self, gains: Gains, band: Int, step: Int, bounds: Bounds) -> Bool {
+  any at in 0..gains.base_errors.size {
+    bounds.is_below(at, moved_error(gains, @high, band, step, at))
+  }
+}
+
+// At this pitch, no error between the region's two ends is within the bounds.
+spec fn Region.is_outside(self, bounds: Bounds, at: Int) -> Bool {
+  (@low_errors.get(at) is some(low) and bounds.is_above(at, low))
+    or (@high_errors.get(at) is some(high) and bounds.is_below(at, high))
+    or (bounds.loudest.get(at) is some(loudest) and bounds.is_below(at, loudest))
 }
 
 // The error at one pitch if `band` is moved to `step`.
@@ -27,24 +36,23 @@ proof fn ends_bound_errors(region: Region, gains: Gains, steps: [Step], at: Int)
   error_never_falls(gains, steps, region.high, at)
 }
 
-proof fn none_good_at(region: Region, gains: Gains, max_error: Int, at: Int) {
+proof fn none_good_at(region: Region, gains: Gains, bounds: Bounds, at: Int) {
   require region.matches(gains), 0 <= at < gains.base_errors.size
-  require max(region.low_errors[at], -max_error)
-    > min(region.high_errors[at], min(max_error, gains.ceiling_errors[at]))
+  require region.is_outside(bounds, at)
   claim every steps: List<Step> {
-    if region.covers(steps) { not is_good(gains, steps, max_error) }
+    if region.covers(steps) { not bounds.admits(gains, steps) }
   } by {
     ends_bound_errors(region, gains, steps, at)
   }
 }
 
 // If a step is too loud, no good setting in the region has that step or a higher one.
-proof fn none_good_from(region: Region, gains: Gains, band: Int, step: Step, max_error: Int) {
+proof fn none_good_from(region: Region, gains: Gains, band: Int, step: Step, bounds: Bounds) {
   require region.matches(gains),
     gains.has_step(band, step),
-    region.is_loud(gains, band, step, max_error)
+    region.is_loud(gains, band, step, bounds)
   claim every steps: List<Step> {
-    if region.covers(steps) and steps[band] >= step { not is_good(gains, steps, max_error) }
+    if region.covers(steps) and steps[band] >= step { not bounds.admits(gains, steps) }
   } by {
     prove every at in 0..gains.base_errors.size {
       moved_error(gains, region.low, band, step, at) <= gains.error(steps, at)
@@ -56,12 +64,12 @@ proof fn none_good_from(region: Region, gains: Gains, band: Int, step: Step, max
 }
 
 // If a step is too quiet, no good setting in the region has that step or a lower one.
-proof fn none_good_up_to(region: Region, gains: Gains, band: Int, step: Step, max_error: Int) {
+proof fn none_good_up_to(region: Region, gains: Gains, band: Int, step: Step, bounds: Bounds) {
   require region.matches(gains),
     gains.has_step(band, step),
-    region.is_quiet(gains, band, step, max_error)
+    region.is_quiet(gains, band, step, bounds)
   claim every steps: List<Step> {
-    if region.covers(steps) and steps[band] <= step { not is_good(gains, steps, max_error) }
+    if region.covers(steps) and steps[band] <= step { not bounds.admits(gains, steps) }
   } by {
     prove every at in 0..gains.base_errors.size {
       moved_error(gains, region.high, band, step, at) >= gains.error(steps, at)
