@@ -31,13 +31,19 @@ pub data Band {
 
 Band is csv.Csv
 
-// One measured pitch. base_db is the device's gain there with every control at step 0.
-pub data Pitch { hz: Frequency, base_db: Level, target_db: Level, ceiling_db: Level }
+// One measured pitch. base_db is the device's gain there with every control at step 0. Without a
+// target, it only guards its ceiling.
+pub data Pitch { hz: Frequency, base_db: Level, target_db: Level?, ceiling_db: Level }
 
 Pitch is csv.Csv
 
 pub type Bands = List<Band> where it.size > 0
-pub type Curve = List<Pitch> where it.size > 0
+pub type Curve = List<Pitch> where it.any(pitch => pitch.target_db is not none)
 
 // Two bands are neighbors if they're next to each other in `bands`.
 pub data Device { bands: Bands, curve: Curve }
+
+// The rows that the old module makes its setting from.
+pub fn Device.targeted_pitches(self) -> List<Pitch> {
+  @curve.filter(pitch => pitch.target_db is not none)
+}

@@ -2,7 +2,7 @@
 part proofs/fit
 
 import ./device { Decibels, Device, Pitch, Step }
-import ./gains { FallingGain, Gains, error_never_falls, was_seen_to_fall }
+import ./gains { FallingGain, Gains, error_never_falls, origin, was_seen_to_fall }
 import ./old_module { OldModule, Response }
 import ./search { Effort }
 import ./trial { Trial, follows_target, under_ceiling, within_ranges }
@@ -62,7 +62,10 @@ fn adds_up(device: Device, gains: Gains, trial: Trial) -> Bool {
   claim result == matches_table(device, gains, trial)
 
   if not trial.is_in_range(device.bands) { return true }
-  errors = List.filled_by(device.curve.size, at => trial.error_at(device.curve, at).units)
+  errors = List.filled_by(device.curve.size, at => {
+    (trial.response[at] - origin(device.curve[at])).units
+  })
+
   errors == gains.errors(trial.steps)
 }
 
@@ -178,10 +181,13 @@ pub fn fit(device: Device, effort: Effort) -> Fit {
     }
   }
 
-  // The old setting is the C module's, and so is the response to each setting.
+  // The old setting is the C module's for the rows with a target, and each response is the C
+  // module's for every row.
   claim if succeeds {
     any OldModule.adjust(bands, curve) returned steps {
-      bands == device.bands and curve == device.curve and steps == result.by_band.steps
+      bands == device.bands
+        and curve == device.curve.filter(pitch => pitch.target_db is not none)
+        and steps == result.by_band.steps
     }
   }
 
@@ -241,7 +247,7 @@ pub fn fit(device: Device, effort: Effort) -> Fit {
 
   // This goes first, since the lowest setting is only the quietest if no band's gain falls.
   gains = Gains.measure(device)
-  by_band = Trial.run(device, OldModule.adjust(device.bands, device.curve))
+  by_band = Trial.run(device, OldModule.adjust(device.bands, device.targeted_pitches()))
   Start { trial: start, bands_add: added_so_far } = valid_start(device, gains, by_band)
   proposal = search.improve(gains, start.steps, effort)
   tried = Trial.run(device, proposal.steps)

@@ -58,6 +58,12 @@ test "the ceiling comes before an old setting's smaller error" {
   expect fitted.by_band.steps == [8] and fitted.joint.steps == [5]
 }
 
+test "a row without a target guards its ceiling, and the old setting doesn't aim at it" {
+  curve = [pitch_at(500, 4), pitch_at(1000, none, ceiling_db: 6)]
+  fitted = fit(Device { bands: [band_at(1000)], curve }, plenty)
+  expect fitted.by_band.steps == [8] and fitted.joint.steps == [6]
+}
+
 test "the lowest setting may be the only safe one" {
   device = Device { bands: [band_at(1000)], curve: [pitch_at(1000, 8, ceiling_db: -12)] }
   expect fit(device, plenty).joint.steps == [-12]
@@ -78,8 +84,7 @@ test "a band that works backward isn't mistaken for having no safe setting" {
 
 test "a proposal that really whistles, or is really worse, is turned down"
     with OldModule = OddModule { resonance: 3 } {
-  pitch = each(pitch_at(1000, 4, ceiling_db: 4), pitch_at(1000, 2))
-  highest = pitch.target_db.to_int(:down) / 2
+  (pitch, highest) = each((pitch_at(1000, 4, ceiling_db: 4), 2), (pitch_at(1000, 2), 1))
   device = Device { bands: [band_at(500, 0, highest), band_at(1000, 0, highest)], curve: [pitch] }
   fitted = fit(device, plenty)
   expect fitted.joint.steps == [0, 0] and fitted.verdict == :bands_do_not_add

@@ -3,7 +3,7 @@
 // dB.
 part proofs/gains
 
-import ./device { Band, Device, Pitch, Step }
+import ./device { Band, Device, Level, Pitch, Step }
 import ./old_module { OldModule, Response }
 
 type BandGains { min_step: Step, max_step: Step, rows: List<List<Int>> }
@@ -14,9 +14,12 @@ pub type Gains {
   pub readonly base_errors: List<Int>,
   // The error at each pitch when the response is right at the ceiling.
   pub readonly ceiling_errors: List<Int>,
+  // Where this is false, the error is measured from 0 dB, and only the ceiling limits it.
+  pub readonly has_target: List<Bool>,
   bands: List<BandGains>,
 }
-  claim @ceiling_errors.size == @base_errors.size > 0
+  claim @ceiling_errors.size == @has_target.size == @base_errors.size
+  claim any at in 0..@has_target.size { @has_target[at] }
   claim every band in @bands { is_rising(band.rows, @base_errors.size) }
 
 // Each row has a gain for every pitch, and none is below the one in the row before.
@@ -59,9 +62,11 @@ pub spec fn Gains.is_safe(self, steps: [Step]) -> Bool {
   every at in 0..@base_errors.size { @error(steps, at) <= @ceiling_errors[at] }
 }
 
-// By the table, the setting is within `limit` of the target at every pitch.
+// By the table, the setting is within `limit` of every target.
 pub spec fn Gains.is_within(self, steps: [Step], limit: Int) -> Bool {
-  every at in 0..@base_errors.size { -limit <= @error(steps, at) <= limit }
+  every at in 0..@base_errors.size {
+    if @has_target[at] { -limit <= @error(steps, at) <= limit }
+  }
 }
 
 // Turning this band up made some pitch quieter. The search relies on that never happening.
@@ -96,6 +101,9 @@ pub spec fn was_seen_to_fall(curve: [Pitch], band: Band) -> Bool {
   }
 }
 
+// The level that the table measures a pitch's errors from.
+pub fn origin(pitch: Pitch) -> Level { pitch.target_db else 0 }
+
 // The table has the device's ranges, targets and ceilings.
 pub spec fn Gains.describes(self, device: Device) -> Bool {
   @bands.size == device.bands.size
@@ -104,8 +112,9 @@ pub spec fn Gains.describes(self, device: Device) -> Bool {
       @bands[i].min_step == band.min_step and @bands[i].max_step == band.max_step
     })
     and every at, pitch in device.curve {
-      @base_errors[at] == pitch.base_db.units - pitch.target_db.units
-        and @ceiling_errors[at] == pitch.ceiling_db.units - pitch.target_db.units
+      @base_errors[at] == pitch.base_db.units - origin(pitch).units
+        and @ceiling_errors[at] == pitch.ceiling_db.units - origin(pitch).units
+        and @has_target[at] == (pitch.target_db is not none)
     }
 }
 
@@ -172,8 +181,9 @@ pub fn Gains.measure(device: Device) -> Gains {
   }
 
   Gains {
-    base_errors: device.curve.map(pitch => (pitch.base_db - pitch.target_db).units),
-    ceiling_errors: device.curve.map(pitch => (pitch.ceiling_db - pitch.target_db).units),
+    base_errors: device.curve.map(pitch => (pitch.base_db - origin(pitch)).units),
+    ceiling_errors: device.curve.map(pitch => (pitch.ceiling_db - origin(pitch)).units),
+    has_target: device.curve.map(pitch => pitch.target_db is not none),
     bands,
   }
 }

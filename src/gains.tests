@@ -6,7 +6,7 @@ test "the table gives the C module's errors for every setting" (sketch: Sketch) 
   for steps in every_setting(device.bands) {
     errors = gains.errors(steps)
     for at, gain in OldModule.response(device.bands, steps, device.curve) {
-      expect errors[at] == (gain - device.curve[at].target_db).units
+      expect errors[at] == (gain - (device.curve[at].target_db else 0)).units
     }
   }
 }

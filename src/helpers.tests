@@ -15,7 +15,7 @@ pub fn band_at(hz: Frequency, min_step: Step = -12, max_step: Step = 12) -> Band
   }
 }
 
-pub fn pitch_at(hz: Frequency, target_db: Level = 0, ceiling_db: Level = 100) -> Pitch {
+pub fn pitch_at(hz: Frequency, target_db: Level? = 0, ceiling_db: Level = 100) -> Pitch {
   Pitch { hz, base_db: 0, target_db, ceiling_db }
 }
 
@@ -36,6 +36,8 @@ pub data PitchSketch {
   pitch: Semitones,
   base: Int where -300 <= it <= 300,
   target: HalfDecibels,
+  // The first pitch keeps its target, since a curve needs one.
+  is_guard: Bool,
   ceiling: Int where -8 <= it <= 40,
 }
 
@@ -62,13 +64,19 @@ fn sketched_device(bands: [BandSketch], curve: [PitchSketch]) -> Device {
         max_step: band.min_step + band.steps_above_min,
       })
       .sorted_by(band => band.center_hz),
-    curve: curve.map(pitch => Pitch {
-      hz: hz_above_500(pitch.pitch),
-      base_db: Decibels.units(pitch.base),
-      target_db: Decibels.units(50 * pitch.target),
-      ceiling_db: Decibels.units(50 * pitch.ceiling),
-    }),
+    curve: List.filled_by(curve.size, at => sketched_pitch(curve[at], at == 0)),
   }
+}
+
+fn sketched_pitch(sketch: PitchSketch, is_first: Bool) -> Pitch {
+  pitch = Pitch {
+    hz: hz_above_500(sketch.pitch),
+    base_db: Decibels.units(sketch.base),
+    target_db: Decibels.units(50 * sketch.target),
+    ceiling_db: Decibels.units(50 * sketch.ceiling),
+  }
+
+  if sketch.is_guard and not is_first { Pitch { ..pitch, target_db: none } } else { pitch }
 }
 
 // A device of 9 to 11 bands, which is wider than the search's window of neighbors. The bands are
@@ -88,6 +96,7 @@ pub fn wide_device(seed: u64) -> Device {
     pitch: rng.below(37),
     base: rng.below(201) - 100,
     target: rng.below(13) - 6,
+    is_guard: rng.below(5) == 0,
     ceiling: rng.below(21) - 4,
   })
 
@@ -118,7 +127,8 @@ fn score_of(curve: [Pitch], response: [Decibels]) -> (Decibels, Int)? {
   var worst = Decibels(0), squares = 0
   for at, gain in response {
     if gain > curve[at].ceiling_db { return none }
-    error = gain - curve[at].target_db
+    target = curve[at].target_db else continue
+    error = gain - target
     worst = max(worst, error.abs())
     squares += error.units * error.units
   }

@@ -20,6 +20,5 @@ pub fn read_bands(text: Str) -> Bands {
 // Returns the pitches from low to high, whatever their order in the file.
 pub fn read_curve(text: Str) -> Curve {
   curve = read_rows<Pitch>(text).sorted_by(pitch => pitch.hz)
-  if curve.is_empty() { fail BadInput { message: "there are no measured pitches" } }
-  curve
+  Curve.of(curve) else fail BadInput { message: "there are no measured pitches with a target" }
 }

@@ -41,6 +41,13 @@ test "a curve's columns are found by name, and a pitch may be measured twice" {
   ]
 }
 
+test "a target may be blank, but its column may not be missing" {
+  expect read_curve(curve_header + "500,1,,30\n1000,2,3,30")[0]
+    == Pitch { hz: 500, base_db: 1, target_db: none, ceiling_db: 30 }
+  expect curve_problem("hz,base_db,ceiling_db\n1,2,3")
+    == "target_db: there's no column with this name, on line 1"
+}
+
 test "a band that makes no sense is refused" {
   expect bands_problem("") == "there are no bands"
   expect bands_problem("a,0,1,1,0,1") == "center_hz: must be above 0, on line 2"
@@ -59,7 +66,8 @@ test "a control may reach 200 dB either way, and no further" {
 }
 
 test "a curve that makes no sense is refused" {
-  expect curve_problem(curve_header) == "there are no measured pitches"
+  expect curve_problem(curve_header + each("", "500,10,,30\n1000,12, ,30"))
+    == "there are no measured pitches with a target"
   expect curve_problem(curve_header + "500,0,0,200.01")
     == "ceiling_db: must be from -200 to 200 dB, on line 2"
   expect curve_problem(curve_header + "500,0,NaN,30")

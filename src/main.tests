@@ -59,6 +59,10 @@ test "an old setting that whistles is marked" with scenarios {
   })
 }
 
+fn cell(level: Decibels?) -> Text {
+  if level is some(known) { "{known}" } else { "" }
+}
+
 // Writes the bands from high to low, and the pitches as they come. The command has to sort both.
 fn write_device(device: Device) {
   var band_rows = "name,center_hz,width_octaves,step_db,min_step,max_step\n", curve_rows = ""
@@ -68,7 +72,7 @@ fn write_device(device: Device) {
   }
 
   for pitch in device.curve {
-    curve_rows.add("{pitch.hz},{pitch.base_db},{pitch.target_db},{pitch.ceiling_db}\n")
+    curve_rows.add("{pitch.hz},{pitch.base_db},{cell(pitch.target_db)},{pitch.ceiling_db}\n")
   }
 
   write_file("bands", band_rows)
@@ -84,6 +88,11 @@ fn read_steps(rows: [List<Text>], column: Size) -> List<Step> {
   rows.map(row => row[column].to_int() else panic("a step is a whole number"))
 }
 
+fn read_level(word: Str) -> Decibels? {
+  if word == "-" { return none }
+  some(Decibels.read(word) else panic("it's a level or a dash"))
+}
+
 fn check_report(device: Device, output: Str, least_error: Decibels) {
   [settings, pitches, summary] = output.split_text("\n\n").list() else panic("it has three parts")
   band_rows = read_table(settings)
@@ -95,7 +104,8 @@ fn check_report(device: Device, output: Str, least_error: Decibels) {
 
   (old_steps, new_steps) = (read_steps(band_rows, 6), read_steps(band_rows, 7))
   curve = device.curve.sorted_by(pitch => pitch.hz)
-  expect old_steps == OldModule.adjust(device.bands, curve)
+  expect old_steps
+    == OldModule.adjust(device.bands, curve.filter(pitch => pitch.target_db is not none))
   expect plain_score(device, new_steps)?.0 == least_error
 
   old_gains = OldModule.response(device.bands, old_steps, curve)
@@ -104,13 +114,14 @@ fn check_report(device: Device, output: Str, least_error: Decibels) {
   expect pitch_rows.size == curve.size
   var old_worst = Decibels(0), flaw = ""
   for at, pitch in curve {
-    (old_error, new_error) = (old_gains[at] - pitch.target_db, new_gains[at] - pitch.target_db)
+    old_error = pitch.target_db.map(target => old_gains[at] - target)
+    new_error = pitch.target_db.map(target => new_gains[at] - target)
     whistles = old_gains[at] > pitch.ceiling_db
     expect Hertz.read(pitch_rows[at][0]) == pitch.hz
-    expect pitch_rows[at][1..7].filter_map(cell => Decibels.read(cell))
+    expect pitch_rows[at][1..7].map(word => read_level(word))
       == [pitch.target_db, pitch.ceiling_db, old_gains[at], old_error, new_gains[at], new_error]
     expect pitch_rows[at][7..].join(" ") == if whistles { "old whistles" } else { "" }
-    old_worst = max(old_worst, old_error.abs())
+    if old_error is some(error) { old_worst = max(old_worst, error.abs()) }
     if whistles { flaw = " (not valid: it passes the ceiling)" }
   }
 
@@ -234,5 +245,52 @@ test "an old step that's out of range is marked"
 
         """,
     }
+  })
+}
+
+fn expect_run(controls: Str, curve: Str, expected: CommandResult) {
+  scenarios.run(main, autostart: false, files: [("bands", controls), ("curve", curve)], () => {
+    expect run_command("bands curve") == expected
+  })
+}
+
+test "a row without a target has no error" with scenarios {
+  controls = """
+    name,center_hz,width_octaves,step_db,min_step,max_step
+    a,1000,0.5,1.00,-12,12
+    b,1400,0.3,1.00,-12,12
+    c,2000,0.5,1.00,-12,12
+    """
+
+  curve = """
+    hz,base_db,target_db,ceiling_db
+    1000,0.00,5.00,6.00
+    1400,0.00,,6.00
+    2000,0.00,4.00,6.00
+    """
+
+  expect_run(controls, curve, CommandResult {
+    stdout: """
+      band  center Hz  dB/step      range  old step  new step
+      a          1000     1.00  -12 to 12         5         5
+      b          1400     1.00  -12 to 12        -2        -3
+      c          2000     1.00  -12 to 12         4         4
+
+        Hz  target  ceiling  old gain  old error  new gain  new error
+      1000    5.00     6.00      5.04      +0.04      4.95      -0.05
+      1400       -     6.00     -0.19          -     -1.19          -
+      2000    4.00     6.00      4.12      +0.12      4.04      +0.04
+
+      Old worst error: 0.12 dB
+      New worst error: 0.05 dB (the least possible)
+
+      """,
+  })
+}
+
+test "a curve with no target is refused" with scenarios {
+  expect_run(bands, curve_header + "500,10.00,,30.00\n1000,12.00,,30.00\n", CommandResult {
+    exit_code: 2,
+    stderr: "fitbands: curve: there are no measured pitches with a target\n",
   })
 }

@@ -19,12 +19,13 @@ static struct band *to_bands(BandList bands) {
   return converted;
 }
 
-// The units of Decibels are the module's millibels.
+// The units of Decibels are the module's millibels. Only the adjustment reads the target, and it
+// isn't given a pitch without one.
 static struct pitch to_pitch(Pitch pitch) {
   return (struct pitch){
       .hz = pitch.hz.units / 100.0,
       .base_mb = pitch.base_db.units,
-      .target_mb = pitch.target_db.units,
+      .target_mb = pitch.target_db.is_some ? pitch.target_db.value.units : 0,
   };
 }
 

@@ -12,6 +12,6 @@ pub port OldModule {
 
   // The step that the band-by-band adjustment picks for each band. It ignores the ceiling.
   adjust(bands: [Band], curve: [Pitch]) readonly -> List<Step>
-    require curve.size > 0
+    require curve.size > 0, curve.all(pitch => pitch.target_db is not none)
     guarded claim result.size == bands.size
 }

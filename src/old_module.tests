@@ -104,10 +104,12 @@ fn plain_adjust(bands: [Band], curve: [Pitch]) -> List<Step> {
 }
 
 fn miss(bands: [Band], steps: [Step], pitch: Pitch) -> Decibels {
-  (OldModule.response(bands, steps, [pitch])[0] - pitch.target_db).abs()
+  target = pitch.target_db else panic("it's only given pitches with a target")
+  (OldModule.response(bands, steps, [pitch])[0] - target).abs()
 }
 
 test "the adjustment agrees with a plain version" (sketch: Sketch) {
   device = sketch.device()
-  expect OldModule.adjust(device.bands, device.curve) == plain_adjust(device.bands, device.curve)
+  curve = device.targeted_pitches()
+  expect OldModule.adjust(device.bands, curve) == plain_adjust(device.bands, curve)
 }

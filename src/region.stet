@@ -79,23 +79,27 @@ pub fn Region.set_high(edit self, gains: Gains, band: Size, step: Step) {
   }
 }
 
-// At each pitch the errors lie between two bounds. `worst` is the furthest that any of those
-// intervals is from 0.
-pub spec fn Region.is_least_worst(self, worst: Int) -> Bool {
-  @low_errors.size <= @high_errors.size
-    and (every at in 0..@low_errors.size {
-      @low_errors[at] <= worst and -@high_errors[at] <= worst
-    })
+// At each pitch the errors lie between two bounds. This is how far that interval is from 0.
+spec fn Region.least_error(self, at: Int) -> Int {
+  max(0, max(@low_errors.get(at) else 0, -(@high_errors.get(at) else 0)))
+}
+
+// `worst` is the largest of those at a pitch with a target.
+pub spec fn Region.is_least_worst(self, gains: Gains, worst: Int) -> Bool {
+  (every at, has_target in gains.has_target {
+    if has_target { @least_error(at) <= worst }
+  })
     and (worst == 0
-      or any at in 0..@low_errors.size { @low_errors[at] == worst or -@high_errors[at] == worst })
+      or any at, has_target in gains.has_target { has_target and @least_error(at) == worst })
 }
 
 // No setting in the region scores better than this. If there's only one, this is its score.
-pub fn Region.best_case(self) -> Score {
-  claim @is_least_worst(result.worst)
+pub fn Region.best_case(self, gains: Gains) -> Score {
+  claim if @matches(gains) { @is_least_worst(gains, result.worst) }
 
   var worst = 0, squares = i128(0)
   for at, low_error in @low_errors {
+    if not gains.has_target[at] { continue }
     error = max(0, max(low_error, -@high_errors[at]))
     worst = max(worst, error)
     squares += i128(error) * error

@@ -32,19 +32,21 @@ test "narrowing keeps every setting that's good enough" (sketch: Sketch) {
   gains = Gains.measure(device)
   for steps in every_setting(device.bands) {
     errors = gains.errors(steps)
-    var is_safe = true, worst = 0
+    var is_safe = true, worst = 0, squares = i128(0)
     for at, error in errors {
       is_safe = is_safe and error <= gains.ceiling_errors[at]
+      if device.curve[at].target_db is none { continue }
       worst = max(worst, error.abs())
+      squares += error * error
     }
 
     var alone = Region.of(gains, steps), region = whole_range(device, gains)
-    expect alone.best_case() == Score { worst, squares: errors.sum(error => i128(error * error)) }
+    expect alone.best_case(gains) == Score { worst, squares }
     expect alone.narrow(gains, Bounds.of(gains, worst)) == is_safe
     expect not alone.narrow(gains, Bounds.of(gains, worst - 1))
     if is_safe {
       expect region.narrow(gains, Bounds.of(gains, worst)) and region.has(steps)
-      expect region.best_case() <= alone.best_case()
+      expect region.best_case(gains) <= alone.best_case(gains)
     }
   }
 }

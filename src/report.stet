@@ -14,6 +14,15 @@ spec fn error_text(units: Int) -> [u8] {
   if units > 0 { "+" + level_text(units) } else { level_text(units) }
 }
 
+spec fn shows_level(cell: Text, level: Decibels?) -> Bool {
+  if level is some(known) { cell == level_text(known.units) } else { cell == "-" }
+}
+
+spec fn shows_error(cell: Text, pitch: Pitch, gain: Response) -> Bool {
+  target = pitch.target_db else return cell == "-"
+  cell == error_text(gain.units - target.units)
+}
+
 spec fn shows_band(row: [Text], band: Band, old_step: Step, new_step: Step) -> Bool {
   row.size == 6
     and row[0] == band.name
@@ -23,18 +32,24 @@ spec fn shows_band(row: [Text], band: Band, old_step: Step, new_step: Step) -> B
 
 spec fn shows_pitch(row: [Text], pitch: Pitch, old_gain: Response, new_gain: Response) -> Bool {
   row.size == (if old_gain > pitch.ceiling_db { 8 } else { 7 })
-    and row[1] == level_text(pitch.target_db.units)
+    and shows_level(row[1], pitch.target_db)
     and row[2] == level_text(pitch.ceiling_db.units)
     and row[3] == level_text(old_gain.units)
-    and row[4] == error_text(old_gain.units - pitch.target_db.units)
+    and shows_error(row[4], pitch, old_gain)
     and row[5] == level_text(new_gain.units)
-    and row[6] == error_text(new_gain.units - pitch.target_db.units)
+    and shows_error(row[6], pitch, new_gain)
 }
 
-fn signed(level: Decibels) -> Text {
-  claim result == error_text(level.units)
+fn level_cell(level: Decibels?) -> Text {
+  claim shows_level(result, level)
 
-  if level > 0 { "+{level}" } else { "{level}" }
+  if level is some(known) { "{known}" } else { "-" }
+}
+
+fn error_cell(error: Decibels?) -> Text {
+  claim if error is some(known) { result == error_text(known.units) } else { result == "-" }
+
+  if error is some(known) and known > 0 { "+{known}" } else { level_cell(error) }
 }
 
 fn settings_table(device: Device, fitted: Fit) -> Text {
@@ -90,12 +105,12 @@ fn errors_table(device: Device, fitted: Fit) -> Text {
 
     var row: List<Text> = [
       hertz(pitch.hz),
-      "{pitch.target_db}",
+      level_cell(pitch.target_db),
       "{pitch.ceiling_db}",
       "{fitted.by_band.response[at]}",
-      signed(fitted.by_band.error_at(device.curve, at)),
+      error_cell(fitted.by_band.error_at(device.curve, at)),
       "{fitted.joint.response[at]}",
-      signed(fitted.joint.error_at(device.curve, at)),
+      error_cell(fitted.joint.error_at(device.curve, at)),
     ]
     if fitted.by_band.whistles_at(device.curve, at) { row.push("old whistles") }
     rows.push(row)

@@ -140,7 +140,7 @@ fn Search.explore(edit self, gains: Gains, first: Size, end: Size, goal: Goal) -
       continue
     }
 
-    best_case = region.best_case()
+    best_case = region.best_case(gains)
     proof bounds_worst_error(region, gains, best_case.worst)
     if best_case >= @score { continue }
     if band_to_halve(region, dead_ends) is some(band) {
@@ -192,7 +192,7 @@ pub fn improve(gains: Gains, start: [Step], effort: Effort) -> Proposal {
     }
   }
 
-  score = Region.of(gains, start).best_case()
+  score = Region.of(gains, start).best_case(gains)
   var search = Search { steps: start, score, effort_left: effort }
   search.adjust_neighbors(gains)
 

@@ -1,5 +1,5 @@
 // A setting, with the response that the C module gives for it.
-import ./device { Band, Decibels, Device, Pitch, Step }
+import ./device { Band, Curve, Decibels, Device, Pitch, Step }
 import ./old_module { OldModule, Response }
 
 // Only `Trial.run` can make one, so a response can't be paired with the wrong steps.
@@ -14,10 +14,11 @@ pub spec fn under_ceiling(curve: [Pitch], response: [Response]) -> Bool {
   response.size == curve.size and every at, pitch in curve { response[at] <= pitch.ceiling_db }
 }
 
-// Whether the response is within `limit` of the target at every pitch.
+// Whether the response is within `limit` of every target.
 pub spec fn follows_target(curve: [Pitch], response: [Response], limit: Decibels) -> Bool {
-  response.size == curve.size
-    and every at, pitch in curve { -limit <= response[at] - pitch.target_db <= limit }
+  response.size == curve.size and every at, pitch in curve {
+    if pitch.target_db is some(target) { -limit <= response[at] - target <= limit }
+  }
 }
 
 pub fn Trial.run(device: Device, steps: [Step]) -> Trial {
@@ -62,24 +63,25 @@ pub fn Trial.is_valid(self, device: Device) -> Bool {
   @is_in_range(device.bands) and @first_whistle(device.curve) is none
 }
 
-// This is positive where the device is louder than the target.
-pub fn Trial.error_at(self, curve: [Pitch], at: Size) -> Decibels {
+// This is positive where the device is louder than the target, and none if there's no target.
+pub fn Trial.error_at(self, curve: [Pitch], at: Size) -> Decibels? {
   require @response.size == curve.size, at < curve.size
 
-  @response[at] - curve[at].target_db
+  @response[at] - (try curve[at].target_db)
 }
 
-pub fn Trial.worst_error(self, curve: [Pitch]) -> Decibels {
-  require @response.size == curve.size, curve.size > 0
+pub fn Trial.worst_error(self, curve: Curve) -> Decibels {
+  require @response.size == curve.size
   claim follows_target(curve, @response, result)
   claim any at, pitch in curve {
-    @response[at] - pitch.target_db == result or pitch.target_db - @response[at] == result
+    pitch.target_db is some(target)
+      and (@response[at] - target == result or target - @response[at] == result)
   }
 
-  var worst_at = 0
-  for at in 1..curve.size {
-    if @error_at(curve, at).abs() > @error_at(curve, worst_at).abs() { worst_at = at }
+  var worst = Decibels(0)
+  for at in 0..curve.size {
+    if @error_at(curve, at) is some(error) { worst = max(worst, error.abs()) }
   }
 
-  @error_at(curve, worst_at).abs()
+  worst
 }

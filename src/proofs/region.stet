@@ -82,7 +82,7 @@ proof fn none_good_up_to(region: Region, gains: Gains, band: Int, step: Step, bo
 
 // No setting in a region has a smaller worst error than its best case, and a lone one has that.
 pub proof fn bounds_worst_error(region: Region, gains: Gains, worst: Int) {
-  require region.matches(gains), region.is_least_worst(worst)
+  require region.matches(gains), region.is_least_worst(gains, worst)
   claim every steps: List<Step>, limit: Int {
     if region.covers(steps) and gains.is_within(steps, limit) { worst <= limit }
   } by {
