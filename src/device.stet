@@ -9,6 +9,7 @@ pub type Octaves = Decimal(3)
 const max_level: Decibels = 200
 
 pub type Level = Decibels where -max_level <= it <= max_level, "must be from -200 to 200 dB"
+pub type Tolerance = Decibels where 0 <= it <= max_level, "must be from 0 to 200 dB"
 pub type StepSize = Decibels where 0 < it <= max_level, "must be above 0 and at most 200 dB"
 pub type Frequency = Hertz where it > 0, "must be above 0"
 pub type Width = Octaves where it > 0, "must be above 0"
@@ -33,7 +34,13 @@ Band is csv.Csv
 
 // One measured pitch. base_db is the device's gain there with every control at step 0. Without a
 // target, it only guards its ceiling.
-pub data Pitch { hz: Frequency, base_db: Level, target_db: Level?, ceiling_db: Level }
+pub data Pitch {
+  hz: Frequency,
+  base_db: Level,
+  target_db: Level?,
+  ceiling_db: Level,
+  tolerance_db: Tolerance? = none,
+} where tolerance_db is none or target_db is not none, "a tolerance needs a target"
 
 Pitch is csv.Csv
 

@@ -1,6 +1,6 @@
 // Devices, plain models and fake C modules for the other tests.
 import random
-import ./device { Band, Decibels, Device, Frequency, Hertz, Level, Octaves, Pitch, Step }
+import ./device { Band, Decibels, Device, Frequency, Hertz, Level, Octaves, Pitch, Step, Tolerance }
 import ./old_module { OldModule, Response }
 
 // A band that's two octaves wide, with steps of 1 dB.
@@ -15,8 +15,13 @@ pub fn band_at(hz: Frequency, min_step: Step = -12, max_step: Step = 12) -> Band
   }
 }
 
-pub fn pitch_at(hz: Frequency, target_db: Level? = 0, ceiling_db: Level = 100) -> Pitch {
-  Pitch { hz, base_db: 0, target_db, ceiling_db }
+pub fn pitch_at(
+  hz: Frequency,
+  target_db: Level? = 0,
+  ceiling_db: Level = 100,
+  tolerance_db: Tolerance? = none,
+) -> Pitch {
+  Pitch { hz, base_db: 0, target_db, ceiling_db, tolerance_db }
 }
 
 // Generated devices are built from these. They're small enough to try every setting, and their

@@ -1,5 +1,6 @@
 const band_header = "name,center_hz,width_octaves,step_db,min_step,max_step\n"
 const curve_header = "hz,base_db,target_db,ceiling_db\n"
+const tolerance_header = "hz,base_db,target_db,ceiling_db,tolerance_db\n"
 
 fn bands_problem(rows: Str) -> Text {
   _ = read_bands(band_header + rows) catch e { return e.message }
@@ -80,4 +81,21 @@ test "a ceiling isn't rounded, and a missing base gain isn't taken for 0" {
     == "ceiling_db: must be a number with at most 2 decimal places, on line 2"
   expect curve_problem("hz,target_db,ceiling_db\n1,2,3")
     == "base_db: there's no column with this name, on line 1"
+}
+
+test "a tolerance is blank, or from 0 to 200" {
+  curve = read_curve(tolerance_header + "1,0,0,9,\n2,0,0,9, \n3,0,0,9,0\n4,0,0,9,200\n5,0,,9,")
+  expect curve.map(pitch => pitch.tolerance_db) == [none, none, 0, 200, none]
+}
+
+test "a bad tolerance is refused" {
+  expect curve_problem(tolerance_header + "500,0,0,30," + each("-0.01", "200.01"))
+    == "tolerance_db: must be from 0 to 200 dB, on line 2"
+  expect curve_problem(tolerance_header + "500,0,0,30," + each("1.005", "-", "NaN", "1 dB"))
+    == "tolerance_db: must be a number with at most 2 decimal places, on line 2"
+}
+
+test "a tolerance on a row without a target is refused" {
+  expect curve_problem(tolerance_header + "500,10,12,30,1\n1000,12,,30," + each("2", "0"))
+    == "a tolerance needs a target, on line 3"
 }

@@ -26,7 +26,7 @@ claim before fit.fit(device, _) {
 // Sets a hearing aid's overlapping bands to follow a target curve.
 data Options {
   bands: cli.File,  // CSV with name, center_hz, width_octaves, step_db, min_step and max_step
-  curve: cli.File,  // CSV with hz, base_db, target_db and ceiling_db
+  curve: cli.File,  // CSV with hz, base_db, target_db, ceiling_db and maybe tolerance_db
   effort: Effort = 200_000,  // how long to search, in groups of settings examined
 }
 

@@ -21,6 +21,20 @@ pub spec fn follows_target(curve: [Pitch], response: [Response], limit: Decibels
   }
 }
 
+// Whether the worst miss is at most `miss`. With 0, that says that every tolerance is met.
+pub spec fn misses_by_at_most(curve: [Pitch], response: [Response], miss: Int) -> Bool {
+  miss >= 0
+    and response.size == curve.size
+    and every at, pitch in curve { not misses_by_more(pitch, response[at], miss) }
+}
+
+// `miss` is in hundredths of a dB.
+pub spec fn misses_by_more(pitch: Pitch, gain: Response, miss: Int) -> Bool {
+  pitch.target_db is some(target)
+    and pitch.tolerance_db is some(tolerance)
+    and (gain.units - target.units).abs() > tolerance.units + miss
+}
+
 pub fn Trial.run(device: Device, steps: [Step]) -> Trial {
   require steps.size == device.bands.size
 
@@ -83,5 +97,26 @@ pub fn Trial.worst_error(self, curve: Curve) -> Decibels {
     if @error_at(curve, at) is some(error) { worst = max(worst, error.abs()) }
   }
 
+  worst
+}
+
+// How far the size of the error passes the pitch's tolerance, or 0 if it doesn't.
+pub fn Trial.miss_at(self, curve: [Pitch], at: Size) -> Decibels {
+  require @response.size == curve.size, at < curve.size
+
+  tolerance = curve[at].tolerance_db else return 0
+  error = @error_at(curve, at) else panic("a pitch with a tolerance has a target")
+  max(error.abs() - tolerance, 0)
+}
+
+pub fn Trial.worst_miss(self, curve: [Pitch]) -> Decibels {
+  require @response.size == curve.size
+  claim result >= 0
+  claim every miss: Int {
+    misses_by_at_most(curve, @response, miss) == (result.units <= miss)
+  }
+
+  var worst = Decibels(0)
+  for at in 0..curve.size { worst = max(worst, @miss_at(curve, at)) }
   worst
 }
