@@ -24,19 +24,35 @@ pub spec fn Bounds.admits(self, gains: Gains, steps: [Step]) -> Bool {
   }
 }
 
-// Admits the settings that stay under the ceiling and within `max_error` of every target.
-pub fn Bounds.of(gains: Gains, max_error: Int) -> Bounds {
+// The setting stays under the ceiling, and keeps to `max_miss` and to any `max_error`.
+pub spec fn is_good(gains: Gains, steps: [Step], max_miss: Int, max_error: Int?) -> Bool {
+  gains.is_safe(steps)
+    and gains.misses_by_at_most(steps, max_miss)
+    and if max_error is some(limit) { gains.is_within(steps, limit) }
+}
+
+pub fn Bounds.of(gains: Gains, max_miss: Int, max_error: Int?) -> Bounds {
+  require max_miss >= 0
   claim result.loudest.size == gains.base_errors.size
   claim every steps: List<Step> {
-    result.admits(gains, steps) == (gains.is_safe(steps) and gains.is_within(steps, max_error))
+    result.admits(gains, steps) == is_good(gains, steps, max_miss, max_error)
   }
 
-  var quietest = List.filled(gains.base_errors.size, unbounded), loudest = copy gains.ceiling_errors
-  for at, has_target in gains.has_target {
-    if has_target {
-      (quietest[at], loudest[at]) = (-max_error, min(loudest[at], max_error))
-    }
+  var bounds = Bounds {
+    quietest: List.filled(gains.base_errors.size, unbounded),
+    loudest: gains.ceiling_errors,
   }
 
-  Bounds { quietest, loudest }
+  for at in 0..gains.base_errors.size {
+    if gains.tolerances[at] is some(tolerance) { bounds.limit(at, tolerance + max_miss) }
+    if gains.has_target[at] and max_error is some(limit) { bounds.limit(at, limit) }
+  }
+
+  bounds
+}
+
+// Keeps the error at one pitch within `limit` of 0.
+fn Bounds.limit(edit self, at: Size, limit: Int) {
+  @quietest[at] = max(@quietest[at], -limit)
+  @loudest[at] = min(@loudest[at], limit)
 }

@@ -7,14 +7,15 @@ import ./old_module { OldModule, Response }
 import ./search { Effort }
 import ./trial { Trial, follows_target, under_ceiling, within_ranges }
 
-// Whether another setting could have a smaller worst error.
+// Whether another setting could do better.
 pub type Verdict =
   | best_possible
   | out_of_effort
   | bands_do_not_add  // One of the module's responses wasn't what the search had worked out.
 
-// `by_band` is the old module's setting, and `joint` is the new one.
-pub data Fit { by_band: Trial, joint: Trial, verdict: Verdict }
+// `by_band` is the old module's setting, and `joint` is the new one. `miss_verdict` is about its
+// worst miss alone, and `verdict` about its worst miss and then its worst error.
+pub data Fit { by_band: Trial, joint: Trial, verdict: Verdict, miss_verdict: Verdict }
 
 // The response at this pitch is above the ceiling with every control at its lowest. That only
 // makes it certain for the other settings if the bands' gains were seen to add.
@@ -69,12 +70,12 @@ fn adds_up(device: Device, gains: Gains, trial: Trial) -> Bool {
   errors == gains.errors(trial.steps)
 }
 
-// A valid setting to search from. `bands_add` covers every setting that was tried on the way to it.
+// A safe setting to search from. `bands_add` covers every setting that was tried on the way to it.
 type Start { trial: Trial, bands_add: Bool }
 
-// Returns the old setting if it's valid. Otherwise it turns every control down, a step at a time,
+// Returns the old setting if it's safe. Otherwise it turns every control down, a step at a time,
 // which keeps the old curve's shape for the search. It gives up at the lowest setting.
-fn valid_start(device: Device, gains: Gains, by_band: Trial) -> Start {
+fn safe_start(device: Device, gains: Gains, by_band: Trial) -> Start {
   proved require gains.describes(device), by_band.response.size == device.curve.size
   spec old_added = matches_table(device, gains, by_band)
   claim if succeeds and result.bands_add { old_added and every_trial_added(device, gains) }
@@ -82,8 +83,8 @@ fn valid_start(device: Device, gains: Gains, by_band: Trial) -> Start {
 
   lowest = device.bands.map(band => band.min_step)
   var trial = by_band, bands_add = adds_up(device, gains, by_band)
-  while not trial.is_valid(device) {
-    invariant trial == by_band or (not by_band.is_valid(device) and was_answered(device, trial))
+  while not trial.is_safe(device) {
+    invariant trial == by_band or (not by_band.is_safe(device) and was_answered(device, trial))
     invariant if bands_add { matches_table(device, gains, trial) }
     invariant if old_added and not bands_add { was_seen_not_to_add(device, gains) }
 
@@ -108,12 +109,14 @@ fn valid_start(device: Device, gains: Gains, by_band: Trial) -> Start {
 }
 
 fn can_replace(device: Device, start: Trial, tried: Trial) -> Bool {
-  tried.is_valid(device) and tried.worst_error(device.curve) <= start.worst_error(device.curve)
+  tried.is_safe(device)
+    and (tried.worst_miss(device.curve), tried.worst_error(device.curve))
+      <= (start.worst_miss(device.curve), start.worst_error(device.curve))
 }
 
 // A module that rounds its total, and not each band's part, can differ from the table by a
-// hundredth of a dB for each band. So this stays that far under the ceiling, or keeps `start` if
-// that fails too.
+// hundredth of a dB for each band. So this aims that far inside the ceiling and the tolerances, or
+// keeps `start` if that fails too.
 fn search_with_margin(device: Device, gains: Gains, start: Trial, effort: Effort) -> Trial {
   proved require gains.allows(start.steps)
 
@@ -223,7 +226,7 @@ pub fn fit(device: Device, effort: Effort) -> Fit {
     }
   }
 
-  // Nor does it say so if the old setting is valid.
+  // Nor does it say so if the old setting is safe.
   claim if fails NoSafeSetting(_) {
     any OldModule.adjust(_, _) returned old_steps {
       any OldModule.response(bands, steps, curve) returned response {
@@ -248,7 +251,7 @@ pub fn fit(device: Device, effort: Effort) -> Fit {
   // This goes first, since the lowest setting is only the quietest if no band's gain falls.
   gains = Gains.measure(device)
   by_band = Trial.run(device, OldModule.adjust(device.bands, device.targeted_pitches()))
-  Start { trial: start, bands_add: added_so_far } = valid_start(device, gains, by_band)
+  Start { trial: start, bands_add: added_so_far } = safe_start(device, gains, by_band)
   proposal = search.improve(gains, start.steps, effort)
   tried = Trial.run(device, proposal.steps)
   proof table_agrees(device, gains)
@@ -262,11 +265,16 @@ pub fn fit(device: Device, effort: Effort) -> Fit {
 
   if can_replace(device, start, tried) {
     bands_add = added_so_far and adds_up(device, gains, tried)
-    return Fit { by_band, joint: tried, verdict: verdict_on(bands_add, proposal.is_best) }
+    return Fit {
+      by_band,
+      joint: tried,
+      verdict: verdict_on(bands_add, proposal.is_best),
+      miss_verdict: verdict_on(bands_add, proposal.has_least_miss),
+    }
   }
 
-  // By the table, a proposal is always valid and no worse than its start, so the table was wrong.
+  // By the table, a proposal is always safe and no worse than its start, so the table was wrong.
   prove was_seen_not_to_add(device, gains)
   joint = search_with_margin(device, gains, start, effort)
-  Fit { by_band, joint, verdict: :bands_do_not_add }
+  Fit { by_band, joint, verdict: :bands_do_not_add, miss_verdict: :bands_do_not_add }
 }

@@ -12,12 +12,13 @@ test "a small device gets its best setting, or is refused if it has none" (sketc
   if plain_best_score(device) is some(best) {
     fitted = fit(device, plenty)
     expect plain_score(device, fitted.joint.steps) == best and fitted.verdict == :best_possible
+    expect fitted.miss_verdict == :best_possible
   } else {
     expect fit(device, plenty) fails NoSafeSetting { is_certain: true, .. }
   }
 }
 
-test "a wide device gets the least worst error whenever it's told so" (seed: u64) {
+test "a wide device gets the least worst miss and error whenever it's told so" (seed: u64) {
   device = wide_device(seed)
   best = safe_settings(device).map(safe => safe.score).min() else {
     expect fit(device, plenty) fails NoSafeSetting { is_certain: true, .. }
@@ -28,8 +29,10 @@ test "a wide device gets the least worst error whenever it's told so" (seed: u64
   for effort in [1, 10, 30, 100, 300, plenty] {
     fitted = fit(device, effort)
     score = plain_score(device, fitted.joint.steps) else panic("it whistles")
-    expect (fitted.verdict == :best_possible and score.0 == best.0)
+    expect (fitted.verdict == :best_possible and score.ties(best))
       or (fitted.verdict == :out_of_effort and effort < plenty)
+    expect (fitted.miss_verdict == :best_possible and score.miss == best.miss)
+      or (fitted.miss_verdict == :out_of_effort and effort < plenty)
   }
 }
 
@@ -62,6 +65,22 @@ test "a row without a target guards its ceiling, and the old setting doesn't aim
   curve = [pitch_at(500, 4), pitch_at(1000, none, ceiling_db: 6)]
   fitted = fit(Device { bands: [band_at(1000)], curve }, plenty)
   expect fitted.by_band.steps == [8] and fitted.joint.steps == [6]
+}
+
+test "a tolerance never buys a whistle" {
+  guard = pitch_at(1000, each(none, some(0)), ceiling_db: 6)
+  device = Device { bands: [band_at(1000)], curve: [pitch_at(500, 5, tolerance_db: 0), guard] }
+  expect fit(device, each(1, plenty)).joint.steps[0] <= 6
+}
+
+test "a safe old setting is never better, however small the effort" (sketch: Sketch) {
+  device = sketch.device()
+  old_steps = OldModule.adjust(device.bands, device.targeted_pitches())
+  old_score = plain_score(device, old_steps) else return
+  for effort in 1..=10 {
+    expect plain_score(device, fit(device, effort).joint.steps) is some(score)
+      and score <= old_score
+  }
 }
 
 test "the lowest setting may be the only safe one" {
@@ -117,13 +136,29 @@ fn aimed_at(device: Device, steps: [Step]) -> Device {
 test "a module that rounds differently costs no more than its rounding" (sketch: Sketch, pick: Size)
     with OldModule = RoundingModule {} {
   settings = every_setting(sketch.device().bands)
-  device = aimed_at(sketch.device(), settings[pick % settings.size])
+  device =
+    aimed_at(Sketch { ..sketch, has_tolerances: false }.device(), settings[pick % settings.size])
   slack = Decibels.units(2 * device.bands.size)
   lower_curve = device.curve.map(pitch => Pitch { ..pitch, ceiling_db: pitch.ceiling_db - slack })
-  (least_error, _) = plain_best_score(Device { ..device, curve: lower_curve }) else return
+  best = plain_best_score(Device { ..device, curve: lower_curve }) else return
 
-  (error, _) = plain_score(device, fit(device, plenty).joint.steps) else panic("it whistles")
-  expect error <= least_error + slack
+  score = plain_score(device, fit(device, plenty).joint.steps) else panic("it whistles")
+  expect score.worst <= best.worst + slack
+}
+
+// The old setting is exact at 1000 Hz. By the table, 8 steps in all are just within the tolerance.
+test "the search isn't wasted if its proposal misses a tolerance by a rounding error"
+    with OldModule = OddModule { resonance: 0.01, old_steps: [4, 0] } {
+  curve = [pitch_at(500, 20), pitch_at(1000, 4, tolerance_db: 4)]
+  fitted = fit(Device { bands: [band_at(500, 0, 4), band_at(1000, 0, 4)], curve }, plenty)
+  expect fitted.joint.response == [7.01, 7.01] and fitted.miss_verdict == :bands_do_not_add
+}
+
+test "a proposal that really misses by more is turned down, though its worst error is smaller"
+    with OldModule = OddModule { resonance: 3, old_steps: [4, 0] } {
+  curve = [pitch_at(500, 20), pitch_at(1000, 4, tolerance_db: 4)]
+  fitted = fit(Device { bands: [band_at(500, 0, 4), band_at(1000, 0, 4)], curve }, plenty)
+  expect fitted.joint.steps == [4, 0] and fitted.miss_verdict == :bands_do_not_add
 }
 
 test "a proposal that helps less than expected isn't called the best"
@@ -146,7 +181,7 @@ test "nothing is called the best if a setting on the way down showed that the ba
   pitch = pitch_at(1000, 0.5, ceiling_db: 0.5)
   device = Device { bands: [band_at(500, -1, 0), band_at(1000, -1, 2)], curve: [pitch] }
   fitted = fit(device, plenty)
-  expect plain_score(device, [-1, -1])?.0 == 0 and fitted.joint.worst_error(device.curve) == 0.5
+  expect plain_score(device, [-1, -1])?.worst == 0 and fitted.joint.worst_error(device.curve) == 0.5
   expect fitted.verdict == :bands_do_not_add
 }
 

@@ -16,10 +16,14 @@ pub type Gains {
   pub readonly ceiling_errors: List<Int>,
   // Where this is false, the error is measured from 0 dB, and only the ceiling limits it.
   pub readonly has_target: List<Bool>,
+  pub readonly tolerances: List<Int?>,
   bands: List<BandGains>,
 }
-  claim @ceiling_errors.size == @has_target.size == @base_errors.size
+  claim @ceiling_errors.size == @has_target.size == @tolerances.size == @base_errors.size
   claim any at in 0..@has_target.size { @has_target[at] }
+  claim every at, tolerance in @tolerances {
+    if tolerance is not none { @has_target[at] }
+  }
   claim every band in @bands { is_rising(band.rows, @base_errors.size) }
 
 // Each row has a gain for every pitch, and none is below the one in the row before.
@@ -69,6 +73,22 @@ pub spec fn Gains.is_within(self, steps: [Step], limit: Int) -> Bool {
   }
 }
 
+// By the table, the setting's worst miss is at most `miss`.
+pub spec fn Gains.misses_by_at_most(self, steps: [Step], miss: Int) -> Bool {
+  miss >= 0 and every at in 0..@base_errors.size {
+    if @tolerances[at] is some(tolerance) {
+      -(tolerance + miss) <= @error(steps, at) <= tolerance + miss
+    }
+  }
+}
+
+// By the table, the setting's worst miss is less than `miss`, or is the same and goes with a worst
+// error of at most `worst`.
+pub spec fn Gains.does_as_well_as(self, steps: [Step], miss: Int, worst: Int) -> Bool {
+  @misses_by_at_most(steps, miss - 1)
+    or (@misses_by_at_most(steps, miss) and @is_within(steps, worst))
+}
+
 // Turning this band up made some pitch quieter. The search relies on that never happening.
 pub data FallingGain { band: Text }
 
@@ -104,7 +124,7 @@ pub spec fn was_seen_to_fall(curve: [Pitch], band: Band) -> Bool {
 // The level that the table measures a pitch's errors from.
 pub fn origin(pitch: Pitch) -> Level { pitch.target_db else 0 }
 
-// The table has the device's ranges, targets and ceilings.
+// The table has the device's ranges, targets, ceilings and tolerances.
 pub spec fn Gains.describes(self, device: Device) -> Bool {
   @bands.size == device.bands.size
     and @base_errors.size == device.curve.size
@@ -115,6 +135,7 @@ pub spec fn Gains.describes(self, device: Device) -> Bool {
       @base_errors[at] == pitch.base_db.units - origin(pitch).units
         and @ceiling_errors[at] == pitch.ceiling_db.units - origin(pitch).units
         and @has_target[at] == (pitch.target_db is not none)
+        and @tolerances[at] == pitch.tolerance_db?.units
     }
 }
 
@@ -184,6 +205,7 @@ pub fn Gains.measure(device: Device) -> Gains {
     base_errors: device.curve.map(pitch => (pitch.base_db - origin(pitch)).units),
     ceiling_errors: device.curve.map(pitch => (pitch.ceiling_db - origin(pitch)).units),
     has_target: device.curve.map(pitch => pitch.target_db is not none),
+    tolerances: device.curve.map(pitch => pitch.tolerance_db?.units),
     bands,
   }
 }
@@ -199,11 +221,15 @@ fn falls(below: [Int], above: [Int]) -> Bool {
   false
 }
 
-// The same table, with the ceiling `margin` lower at every pitch.
+// The same table, with every ceiling and tolerance `margin` lower. A tolerance may then be below 0.
 pub fn Gains.with_margin(self, margin: Size) -> Gains {
   claim every steps: List<Step> { result.allows(steps) == @allows(steps) }
 
-  Gains { ..self, ceiling_errors: @ceiling_errors.map(error => error - margin) }
+  Gains {
+    ..self,
+    ceiling_errors: @ceiling_errors.map(error => error - margin),
+    tolerances: @tolerances.map(tolerance => tolerance.map(size => size - margin)),
+  }
 }
 
 pub fn Gains.band_count(self) -> Size { @bands.size }

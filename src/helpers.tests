@@ -28,6 +28,7 @@ pub fn pitch_at(
 // bands are close enough to overlap, coincide, and compete with the ceiling.
 type Semitones = Int where 0 <= it <= 36
 type HalfDecibels = Int where -24 <= it <= 24
+type QuarterDecibels = Int where 0 <= it <= 32
 
 pub data BandSketch {
   center: Semitones,
@@ -41,6 +42,7 @@ pub data PitchSketch {
   pitch: Semitones,
   base: Int where -300 <= it <= 300,
   target: HalfDecibels,
+  tolerance: QuarterDecibels?,
   // The first pitch keeps its target, since a curve needs one.
   is_guard: Bool,
   ceiling: Int where -8 <= it <= 40,
@@ -49,15 +51,16 @@ pub data PitchSketch {
 pub data Sketch {
   bands: List<BandSketch> where 1 <= it.size <= 5,
   curve: List<PitchSketch> where 1 <= it.size <= 10,
+  has_tolerances: Bool,
 }
 
 fn hz_above_500(semitones: Int) -> Frequency {
   Hertz.from_float(500.0 * F64(2).pow(F64(semitones) / 12.0), :half_even) else panic("it's small")
 }
 
-pub fn Sketch.device(self) -> Device { sketched_device(@bands, @curve) }
+pub fn Sketch.device(self) -> Device { sketched_device(@bands, @curve, @has_tolerances) }
 
-fn sketched_device(bands: [BandSketch], curve: [PitchSketch]) -> Device {
+fn sketched_device(bands: [BandSketch], curve: [PitchSketch], has_tolerances: Bool) -> Device {
   Device {
     bands: bands
       .map(band => Band {
@@ -69,11 +72,11 @@ fn sketched_device(bands: [BandSketch], curve: [PitchSketch]) -> Device {
         max_step: band.min_step + band.steps_above_min,
       })
       .sorted_by(band => band.center_hz),
-    curve: List.filled_by(curve.size, at => sketched_pitch(curve[at], at == 0)),
+    curve: List.filled_by(curve.size, at => sketched_pitch(curve[at], at == 0, has_tolerances)),
   }
 }
 
-fn sketched_pitch(sketch: PitchSketch, is_first: Bool) -> Pitch {
+fn sketched_pitch(sketch: PitchSketch, is_first: Bool, has_tolerances: Bool) -> Pitch {
   pitch = Pitch {
     hz: hz_above_500(sketch.pitch),
     base_db: Decibels.units(sketch.base),
@@ -81,7 +84,12 @@ fn sketched_pitch(sketch: PitchSketch, is_first: Bool) -> Pitch {
     ceiling_db: Decibels.units(50 * sketch.ceiling),
   }
 
-  if sketch.is_guard and not is_first { Pitch { ..pitch, target_db: none } } else { pitch }
+  if sketch.is_guard and not is_first { return Pitch { ..pitch, target_db: none } }
+  if has_tolerances and sketch.tolerance is some(quarters) {
+    return Pitch { ..pitch, tolerance_db: Decibels.units(25 * quarters) }
+  }
+
+  pitch
 }
 
 // A device of 9 to 11 bands, which is wider than the search's window of neighbors. The bands are
@@ -101,11 +109,12 @@ pub fn wide_device(seed: u64) -> Device {
     pitch: rng.below(37),
     base: rng.below(201) - 100,
     target: rng.below(13) - 6,
+    tolerance: if rng.below(3) == 0 { none } else { rng.below(9) },
     is_guard: rng.below(5) == 0,
     ceiling: rng.below(21) - 4,
   })
 
-  sketched_device(bands, curve)
+  sketched_device(bands, curve, rng.below(2) == 0)
 }
 
 pub fn every_setting(bands: [Band]) -> List<List<Step>> {
@@ -122,31 +131,44 @@ pub fn every_setting(bands: [Band]) -> List<List<Step>> {
   settings
 }
 
-// The plain way to judge a setting, which shares no code with the search. Returns the worst error
-// and the sum of the squared errors, or none if the setting whistles.
-pub fn plain_score(device: Device, steps: [Step]) -> (Decibels, Int)? {
+// The worst miss, the worst error and the sum of the squared errors, which count in that order.
+pub data PlainScore { miss: Decibels, worst: Decibels, squares: Int }
+
+PlainScore is Ordered
+
+pub fn PlainScore.ties(self, other: PlainScore) -> Bool {
+  @miss == other.miss and @worst == other.worst
+}
+
+// The plain way to judge a setting, which shares no code with the search. Returns none if the
+// setting whistles.
+pub fn plain_score(device: Device, steps: [Step]) -> PlainScore? {
   score_of(device.curve, OldModule.response(device.bands, steps, device.curve))
 }
 
-fn score_of(curve: [Pitch], response: [Decibels]) -> (Decibels, Int)? {
-  var worst = Decibels(0), squares = 0
+fn score_of(curve: [Pitch], response: [Decibels]) -> PlainScore? {
+  var miss = Decibels(0), worst = Decibels(0), squares = 0
   for at, gain in response {
     if gain > curve[at].ceiling_db { return none }
     target = curve[at].target_db else continue
     error = gain - target
+    if curve[at].tolerance_db is some(tolerance) and error.abs() > tolerance {
+      miss = max(miss, error.abs() - tolerance)
+    }
+
     worst = max(worst, error.abs())
     squares += error.units * error.units
   }
 
-  (worst, squares)
+  PlainScore { miss, worst, squares }
 }
 
 // Tries every setting. Returns none if they all whistle.
-pub fn plain_best_score(device: Device) -> (Decibels, Int)? {
+pub fn plain_best_score(device: Device) -> PlainScore? {
   every_setting(device.bands).filter_map(steps => plain_score(device, steps)).min()
 }
 
-pub data Scored { steps: List<Step>, score: (Decibels, Int) }
+pub data Scored { steps: List<Step>, score: PlainScore }
 
 // Every setting that doesn't whistle. It adds up the bands' own gains, since a wide device has too
 // many settings to call the C module for each.

@@ -106,7 +106,7 @@ fn check_report(device: Device, output: Str, least_error: Decibels) {
   curve = device.curve.sorted_by(pitch => pitch.hz)
   expect old_steps
     == OldModule.adjust(device.bands, curve.filter(pitch => pitch.target_db is not none))
-  expect plain_score(device, new_steps)?.0 == least_error
+  expect plain_score(device, new_steps)?.worst == least_error
 
   old_gains = OldModule.response(device.bands, old_steps, curve)
   new_gains = OldModule.response(device.bands, new_steps, curve)
@@ -132,13 +132,13 @@ fn check_report(device: Device, output: Str, least_error: Decibels) {
 
 test "any small device's report reads back as the C module's answers" (sketch: Sketch)
     with scenarios {
-  device = sketch.device()
+  device = Sketch { ..sketch, has_tolerances: false }.device()
   scenarios.run(main, autostart: false, () => {
     write_device(device)
     ended = run_command("bands curve")
-    if plain_best_score(device) is some((least_error, _)) {
+    if plain_best_score(device) is some(best) {
       expect ended.exit_code == 0 and ended.stderr == ""
-      check_report(device, ended.stdout, least_error)
+      check_report(device, ended.stdout, best.worst)
     } else {
       expect ended.exit_code == 1 and ended.stdout == ""
     }

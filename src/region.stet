@@ -5,9 +5,10 @@ import ./bounds { Bounds }
 import ./device { Step }
 import ./gains { Gains, error_never_falls, is_at_most, one_band_moved }
 
-// Lower is better. The sum of the squared errors breaks ties, or else one pitch that can't be
-// helped would excuse ripples of that size at all the others.
-pub data Score { worst: Int, squares: i128 }
+// Lower is better. The worst miss counts first, and then the worst error. The sum of the squared
+// errors breaks ties, or else one pitch that can't be helped would excuse ripples of that size at
+// all the others.
+pub data Score { miss: Int, worst: Int, squares: i128 }
 
 Score is Ordered
 
@@ -93,19 +94,32 @@ pub spec fn Region.is_least_worst(self, gains: Gains, worst: Int) -> Bool {
       or any at, has_target in gains.has_target { has_target and @least_error(at) == worst })
 }
 
+// `miss` is the furthest that one of them passes its tolerance.
+pub spec fn Region.is_least_miss(self, gains: Gains, miss: Int) -> Bool {
+  miss >= 0
+    and (every at, tolerance in gains.tolerances {
+      if tolerance is some(size) { @least_error(at) <= size + miss }
+    })
+    and (miss == 0 or any at, tolerance in gains.tolerances {
+      tolerance is some(size) and @least_error(at) == size + miss
+    })
+}
+
 // No setting in the region scores better than this. If there's only one, this is its score.
 pub fn Region.best_case(self, gains: Gains) -> Score {
   claim if @matches(gains) { @is_least_worst(gains, result.worst) }
+  claim if @matches(gains) { @is_least_miss(gains, result.miss) }
 
-  var worst = 0, squares = i128(0)
+  var miss = 0, worst = 0, squares = i128(0)
   for at, low_error in @low_errors {
     if not gains.has_target[at] { continue }
     error = max(0, max(low_error, -@high_errors[at]))
+    if gains.tolerances[at] is some(tolerance) { miss = max(miss, error - tolerance) }
     worst = max(worst, error)
     squares += i128(error) * error
   }
 
-  Score { worst, squares }
+  Score { miss, worst, squares }
 }
 
 // Whether `band` at `step` is too loud at some pitch, even with every other band at its lowest.

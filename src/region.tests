@@ -23,7 +23,7 @@ test "the target, the ceiling and the other bands all narrow a band's range" {
 
   gains = Gains.measure(device)
   var region = whole_range(device, gains)
-  expect region.narrow(gains, Bounds.of(gains, 200))
+  expect region.narrow(gains, Bounds.of(gains, 0, 200))
   expect region.low == [1, 0] and region.high == [6, 2]
 }
 
@@ -32,20 +32,28 @@ test "narrowing keeps every setting that's good enough" (sketch: Sketch) {
   gains = Gains.measure(device)
   for steps in every_setting(device.bands) {
     errors = gains.errors(steps)
-    var is_safe = true, worst = 0, squares = i128(0)
+    var is_safe = true, miss = 0, worst = 0, squares = i128(0)
     for at, error in errors {
       is_safe = is_safe and error <= gains.ceiling_errors[at]
       if device.curve[at].target_db is none { continue }
+      if device.curve[at].tolerance_db is some(tolerance) {
+        miss = max(miss, error.abs() - tolerance.units)
+      }
+
       worst = max(worst, error.abs())
       squares += error * error
     }
 
     var alone = Region.of(gains, steps), region = whole_range(device, gains)
-    expect alone.best_case(gains) == Score { worst, squares }
-    expect alone.narrow(gains, Bounds.of(gains, worst)) == is_safe
-    expect not alone.narrow(gains, Bounds.of(gains, worst - 1))
+    expect alone.best_case(gains) == Score { miss, worst, squares }
+    expect alone.narrow(gains, Bounds.of(gains, miss, worst)) == is_safe
+    expect not alone.narrow(gains, Bounds.of(gains, miss, worst - 1))
+    if miss > 0 {
+      expect not alone.narrow(gains, Bounds.of(gains, miss - 1, none))
+    }
+
     if is_safe {
-      expect region.narrow(gains, Bounds.of(gains, worst)) and region.has(steps)
+      expect region.narrow(gains, Bounds.of(gains, miss, worst)) and region.has(steps)
       expect region.best_case(gains) <= alone.best_case(gains)
     }
   }
@@ -59,6 +67,6 @@ test "a ceiling that's too far below the target rules out a region at once" {
 
   gains = Gains.measure(device)
   var region = whole_range(device, gains)
-  expect region.narrow(gains, Bounds.of(gains, 200))
-  expect not region.narrow(gains, Bounds.of(gains, 199))
+  expect region.narrow(gains, Bounds.of(gains, 0, 200))
+  expect not region.narrow(gains, Bounds.of(gains, 0, 199))
 }

@@ -1,9 +1,9 @@
 // Looks for a better setting by changing neighboring controls together. For each window of
 // neighbors, a branch and bound finds their best steps while the other controls stay as they are.
-import ./bounds { Bounds }
+import ./bounds { Bounds, is_good }
 import ./device { Step }
 import ./gains { Gains, is_at_most }
-import ./region { Region, Score, bounds_worst_error }
+import ./region { Region, Score, bounds_score }
 
 // On trial devices, windows of this size cost little, and wider ones seldom found more.
 const max_neighbors = 8
@@ -12,11 +12,13 @@ const max_neighbors = 8
 // same files always give the same answer.
 pub type Effort = Int where it >= 1, "must be at least 1"
 
-// `is_best` says that every setting with a smaller worst error was ruled out.
-pub data Proposal { steps: List<Step>, is_best: Bool }
+// `has_least_miss` says that every setting with a smaller worst miss was ruled out. `is_best` says
+// that every one with the same worst miss and a smaller worst error was too.
+pub data Proposal { steps: List<Step>, has_least_miss: Bool, is_best: Bool }
 
-// Looking only for a smaller worst error is far quicker, since it needn't compare all the ties.
-type Goal = better_score | smaller_worst
+// Looking only for a smaller worst miss or error is far quicker, since it needn't compare all the
+// ties. Only a smaller miss may be bought with a larger worst error.
+type Goal = better_score | smaller_miss | smaller_worst
 
 // `steps` is the best setting so far, and `score` is its score.
 type Search { steps: List<Step>, score: Score, effort_left: Int }
@@ -32,28 +34,35 @@ spec fn any_covers(pending: [Branch], steps: [Step]) -> Bool {
   any branch in pending { branch.region.covers(steps) }
 }
 
-// The best setting so far is in range, and its worst error is no more than its score says.
+// The best setting so far is in range, and its worst miss and error are no more than its score
+// says.
 spec fn Search.matches(self, gains: Gains) -> Bool {
-  gains.allows(@steps) and gains.is_within(@steps, @score.worst)
+  gains.allows(@steps)
+    and gains.misses_by_at_most(@steps, @score.miss)
+    and gains.is_within(@steps, @score.worst)
 }
 
-// The setting stays under the ceiling and within `max_error` of the target.
-spec fn is_good(gains: Gains, steps: [Step], max_error: Int) -> Bool {
-  gains.is_safe(steps) and gains.is_within(steps, max_error)
+// It has a smaller worst miss, or the same one and no larger a worst error.
+spec fn is_no_worse(score: Score, other: Score) -> Bool {
+  score.miss < other.miss or (score.miss == other.miss and score.worst <= other.worst)
 }
 
-// By the table, every setting in range either whistles or is at least `worst` off at some pitch.
-spec fn nothing_beats(gains: Gains, worst: Int) -> Bool {
-  every rival: List<Step> {
-    if gains.allows(rival) { not is_good(gains, rival, worst - 1) }
-  }
+// The setting is safe, and has the smaller worst miss or error that the goal asks for.
+spec fn Goal.is_reached(self, gains: Gains, steps: [Step], to_beat: Score) -> Bool {
+  gains.allows(steps)
+    and if self is :smaller_miss {
+      is_good(gains, steps, to_beat.miss - 1, none)
+    } else {
+      is_good(gains, steps, to_beat.miss, to_beat.worst - 1)
+    }
 }
 
-// What a setting has to stay within to reach the goal.
-fn Goal.bounds(self, gains: Gains, to_beat: Score) -> Bounds {
+// What a setting has to stay within to reach the goal. Returns none if no setting could.
+fn Goal.bounds(self, gains: Gains, to_beat: Score) -> Bounds? {
   match self {
-    :better_score => Bounds.of(gains, to_beat.worst)
-    :smaller_worst => Bounds.of(gains, to_beat.worst - 1)
+    :better_score => Bounds.of(gains, to_beat.miss, to_beat.worst)
+    :smaller_miss => if to_beat.miss == 0 { none } else { Bounds.of(gains, to_beat.miss - 1, none) }
+    :smaller_worst => Bounds.of(gains, to_beat.miss, to_beat.worst - 1)
   }
 }
 
@@ -103,12 +112,15 @@ fn push_halves(edit pending: List<Branch>, gains: Gains, region: Region, band: S
 // runs out, it keeps the best that it found and returns false.
 fn Search.explore(edit self, gains: Gains, first: Size, end: Size, goal: Goal) -> Bool {
   proved require @matches(gains), end <= @steps.size
-  claim @matches(gains) and @score.worst <= old @score.worst
+  claim @matches(gains) and is_no_worse(@score, old @score)
   claim @steps == old @steps or gains.is_safe(@steps)
-  claim if result and first == 0 and end == @steps.size { nothing_beats(gains, @score.worst) }
+  claim if result and first == 0 and end == @steps.size {
+    every rival: List<Step> { not goal.is_reached(gains, rival, @score) }
+  }
 
   spec is_whole = first == 0 and end == @steps.size
 
+  var bounds = goal.bounds(gains, @score) else return true
   var window = Region.of(gains, @steps)
   for band in first..end {
     invariant every i in first..band {
@@ -121,16 +133,13 @@ fn Search.explore(edit self, gains: Gains, first: Size, end: Size, goal: Goal) -
 
   var pending: List<Branch> = [Branch { region: window, band: first }]
   var dead_ends = List.filled(gains.band_count(), 0)
-  var bounds = goal.bounds(gains, @score)
   while @effort_left > 0 and pending.pop() is some(branch) {
     invariant @matches(gains) and all_match(pending, gains)
     invariant @steps == old @steps or gains.is_safe(@steps)
 
     // A setting that beats the best so far is always in a region that's still to be examined.
     invariant every rival: List<Step> {
-      if is_whole and gains.allows(rival) and is_good(gains, rival, @score.worst - 1) {
-        any_covers(pending, rival)
-      }
+      if is_whole and goal.is_reached(gains, rival, @score) { any_covers(pending, rival) }
     }
 
     @effort_left -= 1
@@ -141,13 +150,13 @@ fn Search.explore(edit self, gains: Gains, first: Size, end: Size, goal: Goal) -
     }
 
     best_case = region.best_case(gains)
-    proof bounds_worst_error(region, gains, best_case.worst)
+    proof bounds_score(region, gains, best_case)
     if best_case >= @score { continue }
     if band_to_halve(region, dead_ends) is some(band) {
       push_halves(edit pending, gains, region, band, @steps[band])
     } else {
       (@steps, @score) = (region.low, best_case)
-      bounds = goal.bounds(gains, @score)
+      bounds = goal.bounds(gains, @score) else return true
     }
   }
 
@@ -157,19 +166,37 @@ fn Search.explore(edit self, gains: Gains, first: Size, end: Size, goal: Goal) -
 // Slides a window along the bands until that stops helping, and then widens it.
 fn Search.adjust_neighbors(edit self, gains: Gains) {
   proved require @matches(gains)
-  claim @matches(gains) and @score.worst <= old @score.worst
+  claim @matches(gains) and is_no_worse(@score, old @score)
   claim @steps == old @steps or gains.is_safe(@steps)
 
   for width in 1..=min(max_neighbors, gains.band_count()) {
     while @effort_left > 0 {
       score_before = @score
       for first in 0..=gains.band_count() - width {
+        _ = @explore(gains, first, first + width, :smaller_miss)
         _ = @explore(gains, first, first + width, :better_score)
       }
 
       if @score == score_before { break }
     }
   }
+}
+
+// Returns true if no setting is left that would reach the goal.
+fn Search.explore_all(edit self, gains: Gains, goal: Goal, effort: Effort) -> Bool {
+  proved require @matches(gains)
+
+  score_before = @score
+  @effort_left = effort
+  is_settled = @explore(gains, 0, gains.band_count(), goal)
+
+  // That paid no heed to the smaller errors, so smooth out any setting that it found.
+  if @score < score_before {
+    @effort_left = effort
+    @adjust_neighbors(gains)
+  }
+
+  is_settled
 }
 
 // `start` has to be in range and under the ceiling.
@@ -179,15 +206,27 @@ pub fn improve(gains: Gains, start: [Step], effort: Effort) -> Proposal {
   // By the table, the proposal is in range, safe if `start` is, and no worse.
   claim gains.allows(result.steps)
   claim if gains.is_safe(start) { gains.is_safe(result.steps) }
-  claim every limit: Size {
-    if gains.is_within(start, limit) { gains.is_within(result.steps, limit) }
+  claim every miss: Int, worst: Int {
+    if gains.does_as_well_as(start, miss, worst) {
+      gains.does_as_well_as(result.steps, miss, worst)
+    }
   }
 
-  // If it's called the best, it meets any tolerance that another safe setting in range meets.
+  // If it's said to miss least, or called the best, no other safe setting in range does better.
+  claim if result.has_least_miss {
+    every rival: List<Step>, miss: Int {
+      if gains.allows(rival) and gains.is_safe(rival) and gains.misses_by_at_most(rival, miss) {
+        gains.misses_by_at_most(result.steps, miss)
+      }
+    }
+  }
+
   claim if result.is_best {
-    every rival: List<Step>, limit: Int {
-      if gains.allows(rival) and is_good(gains, rival, limit) {
-        gains.is_within(result.steps, limit)
+    every rival: List<Step>, miss: Int, worst: Int {
+      if gains.allows(rival)
+          and gains.is_safe(rival)
+          and gains.does_as_well_as(rival, miss, worst) {
+        gains.does_as_well_as(result.steps, miss, worst)
       }
     }
   }
@@ -197,15 +236,7 @@ pub fn improve(gains: Gains, start: [Step], effort: Effort) -> Proposal {
   search.adjust_neighbors(gains)
 
   // With a good setting to beat, a window over all the bands can often rule out every other.
-  neighbors_score = search.score
-  search.effort_left = effort
-  is_best = search.explore(gains, 0, gains.band_count(), :smaller_worst)
-
-  // That paid no heed to the smaller errors, so smooth out any setting that it found.
-  if search.score < neighbors_score {
-    search.effort_left = effort
-    search.adjust_neighbors(gains)
-  }
-
-  Proposal { steps: search.steps, is_best }
+  has_least_miss = search.explore_all(gains, :smaller_miss, effort)
+  has_least_worst = search.explore_all(gains, :smaller_worst, effort)
+  Proposal { steps: search.steps, has_least_miss, is_best: has_least_miss and has_least_worst }
 }

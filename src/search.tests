@@ -39,7 +39,8 @@ test "a search that's cut short is safe, no worse, and doesn't boast" (sketch: S
     proposal = improve(gains, lowest(device), effort)
     expect plain_score(device, proposal.steps) is some(score)
       and score <= start
-      and (score.0 == best.0 or not proposal.is_best)
+      and (score.miss == best.miss or not proposal.has_least_miss)
+      and (score.ties(best) or not proposal.is_best)
   }
 }
 
@@ -51,7 +52,8 @@ test "a better setting is found even if it's too wide a change for any window" {
   gains = Gains.measure(Device { bands, curve: [pitch_at(1000, 5)] })
 
   idle = List.filled(max_neighbors, Step(0))
-  expect improve(gains, [1] + idle, plenty) == Proposal { steps: idle + [1], is_best: true }
+  expect improve(gains, [1] + idle, plenty)
+    == Proposal { steps: idle + [1], has_least_miss: true, is_best: true }
 }
 
 test "a tie is broken by a change to eight neighbors" {
@@ -74,4 +76,17 @@ test "the errors that a wide change leaves elsewhere are smoothed out" {
   gains = Gains.measure(Device { bands, curve: [pitch_at(1000, 5.5), pitch_at(8000, 0)] })
 
   expect improve(gains, [1, 0, 0, 0, 0, 0, 0, 0, 0], plenty).steps == [0, -1, 0, 0, 0, 0, 0, 0, 1]
+}
+
+test "a smaller miss is found even if it's too wide a change for any window" {
+  // The first band and the last coincide. The last meets the tolerance, but is further off at 500
+  // Hz.
+  var bands = List.filled(max_neighbors + 1, band_at(1000, 0, 0))
+  bands[0] = Band { ..band_at(1000, 0, 1), step_db: 4 }
+  bands[max_neighbors] = Band { ..band_at(1000, 0, 1), step_db: 5 }
+  curve = [pitch_at(500, -1), pitch_at(1000, 5, tolerance_db: 0.5)]
+
+  idle = List.filled(max_neighbors, Step(0))
+  expect improve(Gains.measure(Device { bands, curve }), [1] + idle, plenty)
+    == Proposal { steps: idle + [1], has_least_miss: true, is_best: true }
 }

@@ -71,7 +71,8 @@ pub fn Trial.first_whistle(self, curve: [Pitch]) -> Size? {
   none
 }
 
-pub fn Trial.is_valid(self, device: Device) -> Bool {
+// It's in range and under the ceiling, though it may miss a tolerance.
+pub fn Trial.is_safe(self, device: Device) -> Bool {
   require @steps.size == device.bands.size, @response.size == device.curve.size
 
   @is_in_range(device.bands) and @first_whistle(device.curve) is none

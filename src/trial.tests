@@ -11,14 +11,14 @@ test "the worst error may be on either side of the target" {
 }
 
 test "a response may touch the ceiling, but not pass it" {
-  expect Trial.run(example, [6]).is_valid(example)
-  expect not Trial.run(example, [7]).is_valid(example)
+  expect Trial.run(example, [6]).is_safe(example)
+  expect not Trial.run(example, [7]).is_safe(example)
   expect Trial.run(example, [7]).first_whistle(example.curve) == 1
 }
 
 test "a step outside its control's range isn't valid" {
-  expect Trial.run(example, [-8]).is_valid(example)
-  expect not Trial.run(example, [-9]).is_valid(example)
+  expect Trial.run(example, [-8]).is_safe(example)
+  expect not Trial.run(example, [-9]).is_safe(example)
   expect not Trial.run(example, [9]).is_in_range(example.bands)
 }
 

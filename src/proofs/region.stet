@@ -80,11 +80,17 @@ proof fn none_good_up_to(region: Region, gains: Gains, band: Int, step: Step, bo
   }
 }
 
-// No setting in a region has a smaller worst error than its best case, and a lone one has that.
-pub proof fn bounds_worst_error(region: Region, gains: Gains, worst: Int) {
-  require region.matches(gains), region.is_least_worst(gains, worst)
+// No setting in a region has a smaller worst miss or worst error than its best case, and a lone one
+// has just those.
+pub proof fn bounds_score(region: Region, gains: Gains, score: Score) {
+  require region.matches(gains),
+    region.is_least_miss(gains, score.miss),
+    region.is_least_worst(gains, score.worst)
   claim every steps: List<Step>, limit: Int {
-    if region.covers(steps) and gains.is_within(steps, limit) { worst <= limit }
+    if region.covers(steps) {
+      (if gains.misses_by_at_most(steps, limit) { score.miss <= limit })
+        and (if gains.is_within(steps, limit) { score.worst <= limit })
+    }
   } by {
     prove every at in 0..gains.base_errors.size {
       region.low_errors[at] <= gains.error(steps, at) <= region.high_errors[at]
@@ -93,5 +99,7 @@ pub proof fn bounds_worst_error(region: Region, gains: Gains, worst: Int) {
     }
   }
 
-  claim if region.low == region.high { gains.is_within(region.low, worst) }
+  claim if region.low == region.high {
+    gains.misses_by_at_most(region.low, score.miss) and gains.is_within(region.low, score.worst)
+  }
 }
