@@ -54,3 +54,5 @@ pub data Device { bands: Bands, curve: Curve }
 pub fn Device.targeted_pitches(self) -> List<Pitch> {
   @curve.filter(pitch => pitch.target_db is not none)
 }
+
+pub fn Device.has_tolerances(self) -> Bool { @curve.any(pitch => pitch.tolerance_db is not none) }

@@ -8,6 +8,7 @@ import ./gains
 import ./input
 import ./report
 import ./search { Effort }
+import ./trial { misses_by_at_most }
 
 // All that's printed, but for --help, is one report of a fit that passed its checks.
 claim never uses Stdout except [io.write_stdout, cli.read, cli.report]
@@ -38,6 +39,9 @@ table Cause       | exit_code: u8 {
   lost_output     | 3
   module_fault    | 4
 }
+
+// A miss isn't a failure, since the whole report is printed.
+const missed_exit_code: u8 = 5
 
 type Failure { cause: Cause, message: Text }
 
@@ -72,7 +76,8 @@ fn fit_device(device: Device, effort: Effort) -> Fit {
   }
 }
 
-fn run(options: Options) {
+// Returns whether the setting that it printed meets every tolerance.
+fn run(options: Options) -> Bool {
   // It succeeds just when the report is written, and has exit code 1 just when no setting is safe.
   claim succeeds == (io.write_stdout returned _)
   claim (fails Failure { cause: :no_safe_setting, .. })
@@ -87,13 +92,25 @@ fn run(options: Options) {
   io.write_stdout(report.render(device, fitted)) catch e {
     fail Failure { cause: :lost_output, message: "the output is incomplete: {e}" }
   }
+
+  fitted.joint.worst_miss(device.curve) == 0
 }
 
 fn main() -> u8 {
+  // Once a setting is chosen, the exit code is 0 or 5 just when its report was written, and 0 just
+  // when it also meets every tolerance.
+  claim every fit.fit(device, _) returned fitted {
+    if io.write_stdout returned _ {
+      result == if misses_by_at_most(device.curve, fitted.joint.response, 0) { 0 } else { 5 }
+    } else {
+      result == 3
+    }
+  }
+
   options = cli.read<Options>("fitbands") catch e { return cli.report(e) }
-  run(options) catch failure {
+  meets_tolerances = run(options) catch failure {
     return io.report(failure.cause.exit_code, "fitbands: {system.unquoted_line(failure.message)}")
   }
 
-  0
+  if meets_tolerances { 0 } else { missed_exit_code }
 }

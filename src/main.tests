@@ -1,7 +1,7 @@
 // These tests run the real main, and the real C code, on a simulated machine.
 import server/scenarios { CommandResult, run_command, start_command, write_file }
 import ./device { Decibels, Hertz, Step }
-import ./helpers { OddModule, Sketch, plain_best_score, plain_score }
+import ./helpers { OddModule, PlainScore, Sketch, plain_best_score, plain_score }
 import ./old_module { OldModule }
 
 const bands = """
@@ -11,6 +11,7 @@ const bands = """
   """
 
 const curve_header = "hz,base_db,target_db,ceiling_db\n"
+const tolerance_header = "hz,base_db,target_db,ceiling_db,tolerance_db\n"
 
 fn with_curve(rows: Str, scene: fn()) {
   scenarios.run(main, autostart: false, files: [("bands", bands)], () => {
@@ -72,11 +73,12 @@ fn write_device(device: Device) {
   }
 
   for pitch in device.curve {
-    curve_rows.add("{pitch.hz},{pitch.base_db},{cell(pitch.target_db)},{pitch.ceiling_db}\n")
+    curve_rows.add("{pitch.hz},{pitch.base_db},{cell(pitch.target_db)},{pitch.ceiling_db},")
+    curve_rows.add("{cell(pitch.tolerance_db)}\n")
   }
 
   write_file("bands", band_rows)
-  write_file("curve", curve_header + curve_rows)
+  write_file("curve", tolerance_header + curve_rows)
 }
 
 // The words of each line of a table, below its headings.
@@ -93,7 +95,7 @@ fn read_level(word: Str) -> Decibels? {
   some(Decibels.read(word) else panic("it's a level or a dash"))
 }
 
-fn check_report(device: Device, output: Str, least_error: Decibels) {
+fn check_report(device: Device, output: Str, best: PlainScore) {
   [settings, pitches, summary] = output.split_text("\n\n").list() else panic("it has three parts")
   band_rows = read_table(settings)
   expect band_rows.size == device.bands.size
@@ -106,39 +108,71 @@ fn check_report(device: Device, output: Str, least_error: Decibels) {
   curve = device.curve.sorted_by(pitch => pitch.hz)
   expect old_steps
     == OldModule.adjust(device.bands, curve.filter(pitch => pitch.target_db is not none))
-  expect plain_score(device, new_steps)?.worst == least_error
+  expect plain_score(device, new_steps) == best
 
   old_gains = OldModule.response(device.bands, old_steps, curve)
   new_gains = OldModule.response(device.bands, new_steps, curve)
   pitch_rows = read_table(pitches)
   expect pitch_rows.size == curve.size
+  has_tolerances = curve.any(pitch => pitch.tolerance_db is not none)
   var old_worst = Decibels(0), flaw = ""
   for at, pitch in curve {
     old_error = pitch.target_db.map(target => old_gains[at] - target)
     new_error = pitch.target_db.map(target => new_gains[at] - target)
-    whistles = old_gains[at] > pitch.ceiling_db
+    var levels: List<Decibels?> = [
+      pitch.target_db,
+      pitch.ceiling_db,
+      old_gains[at],
+      old_error,
+      new_gains[at],
+      new_error,
+    ]
+    if has_tolerances { levels.insert(1, pitch.tolerance_db) }
     expect Hertz.read(pitch_rows[at][0]) == pitch.hz
-    expect pitch_rows[at][1..7].map(word => read_level(word))
-      == [pitch.target_db, pitch.ceiling_db, old_gains[at], old_error, new_gains[at], new_error]
-    expect pitch_rows[at][7..].join(" ") == if whistles { "old whistles" } else { "" }
+    expect pitch_rows[at][1..1 + levels.size].map(word => read_level(word)) == levels
+
+    var remarks = List<Str>()
+    if old_gains[at] > pitch.ceiling_db {
+      remarks.push("old whistles")
+      flaw = " (not valid: it passes the ceiling)"
+    }
+
+    if is_past(old_error, pitch.tolerance_db) {
+      remarks.push("old misses")
+      if flaw == "" { flaw = " (not valid: it misses a tolerance)" }
+    }
+
+    if is_past(new_error, pitch.tolerance_db) { remarks.push("new misses") }
+    expect pitch_rows[at][1 + levels.size..].join(" ") == remarks.join(", ")
     if old_error is some(error) { old_worst = max(old_worst, error.abs()) }
-    if whistles { flaw = " (not valid: it passes the ceiling)" }
+  }
+
+  ending: Text = if not has_tolerances {
+    "(the least possible)\n"
+  } else if best.miss == 0 {
+    "(the least possible for these tolerances)\nTolerances: met\n"
+  } else {
+    "(the least possible for these tolerances)\n"
+      + "Tolerances: missed by {best.miss} dB (the least possible)\n"
   }
 
   expect summary
-    == "Old worst error: {old_worst} dB{flaw}\n"
-      + "New worst error: {least_error} dB (the least possible)\n"
+    == "Old worst error: {old_worst} dB{flaw}\nNew worst error: {best.worst} dB {ending}"
+}
+
+fn is_past(error: Decibels?, tolerance: Decibels?) -> Bool {
+  error is some(known) and tolerance is some(limit) and known.abs() > limit
 }
 
 test "any small device's report reads back as the C module's answers" (sketch: Sketch)
     with scenarios {
-  device = Sketch { ..sketch, has_tolerances: false }.device()
+  device = sketch.device()
   scenarios.run(main, autostart: false, () => {
     write_device(device)
     ended = run_command("bands curve")
     if plain_best_score(device) is some(best) {
-      expect ended.exit_code == 0 and ended.stderr == ""
-      check_report(device, ended.stdout, best.worst)
+      expect ended.exit_code == (if best.miss == 0 { 0 } else { 5 }) and ended.stderr == ""
+      check_report(device, ended.stdout, best)
     } else {
       expect ended.exit_code == 1 and ended.stdout == ""
     }
@@ -292,5 +326,35 @@ test "a curve with no target is refused" with scenarios {
   expect_run(bands, curve_header + "500,10.00,,30.00\n1000,12.00,,30.00\n", CommandResult {
     exit_code: 2,
     stderr: "fitbands: curve: there are no measured pitches with a target\n",
+  })
+}
+
+test "a miss isn't called the least possible if the search ran out of effort" with scenarios {
+  curve = tolerance_header + "650,10,13.33,30,0\n"
+  scenarios.run(main, autostart: false, files: [("bands", bands), ("curve", curve)], () => {
+    ended = run_command("--effort 1 bands curve")
+    expect ended.exit_code == 5 and not ended.stdout.contains("the least possible")
+    expect ended.stdout.count(" dB (the least found: a larger --effort may find less)\n") == 2
+  })
+}
+
+test "nor if the bands don't add"
+    with scenarios, OldModule = OddModule { resonance: 3, old_steps: [5, 0] } {
+  curve = tolerance_header + "500,10,24,25,1\n"
+  scenarios.run(main, autostart: false, files: [("bands", bands), ("curve", curve)], () => {
+    ended = run_command("bands curve")
+    doubt = "(maybe not the least: the C module's bands don't add up as the search expects)\n"
+    expect ended.exit_code == 5
+    expect ended.stdout.ends_with("error: 9.00 dB {doubt}Tolerances: missed by 8.00 dB {doubt}")
+  })
+}
+
+test "lost output counts for more than a miss" with scenarios {
+  curve = tolerance_header + "500,10,60,70,1\n"
+  scenarios.run(main, autostart: false, files: [("bands", bands), ("curve", curve)], () => {
+    expect run_command("bands curve").exit_code == 5
+    process = start_command("bands curve")
+    process.close_output()
+    expect process.wait_for_exit(1m) == 3
   })
 }

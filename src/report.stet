@@ -3,7 +3,7 @@ import unicode
 import ./device { Band, Decibels, Device, Hertz, Pitch, Step }
 import ./fit { Fit, Verdict }
 import ./old_module { Response }
-import ./trial { Trial, under_ceiling, within_ranges }
+import ./trial { Trial, misses_by_at_most, misses_by_more, under_ceiling, within_ranges }
 
 pub fn hertz(hz: Hertz) -> Text { hz.text().without_trailing_zeros() }
 
@@ -30,14 +30,32 @@ spec fn shows_band(row: [Text], band: Band, old_step: Step, new_step: Step) -> B
     and parsed_int(row[5]) == new_step
 }
 
-spec fn shows_pitch(row: [Text], pitch: Pitch, old_gain: Response, new_gain: Response) -> Bool {
-  row.size == (if old_gain > pitch.ceiling_db { 8 } else { 7 })
+// The remarks that end a pitch's row.
+spec fn remarks_text(pitch: Pitch, old_gain: Response, new_gain: Response) -> [u8] {
+  remarks = (if old_gain > pitch.ceiling_db { ", old whistles" } else { "" })
+    + (if misses_by_more(pitch, old_gain, 0) { ", old misses" } else { "" })
+    + (if misses_by_more(pitch, new_gain, 0) { ", new misses" } else { "" })
+  if remarks.size == 0 { remarks } else { remarks[2..] }
+}
+
+spec fn shows_pitch(
+  row: [Text],
+  pitch: Pitch,
+  has_tolerances: Bool,
+  old_gain: Response,
+  new_gain: Response,
+) -> Bool {
+  ceiling_at = if has_tolerances { 3 } else { 2 }
+  remarks = remarks_text(pitch, old_gain, new_gain)
+  row.size == ceiling_at + (if remarks.size == 0 { 5 } else { 6 })
     and shows_level(row[1], pitch.target_db)
-    and row[2] == level_text(pitch.ceiling_db.units)
-    and row[3] == level_text(old_gain.units)
-    and shows_error(row[4], pitch, old_gain)
-    and row[5] == level_text(new_gain.units)
-    and shows_error(row[6], pitch, new_gain)
+    and (if has_tolerances { shows_level(row[2], pitch.tolerance_db) })
+    and row[ceiling_at] == level_text(pitch.ceiling_db.units)
+    and row[ceiling_at + 1] == level_text(old_gain.units)
+    and shows_error(row[ceiling_at + 2], pitch, old_gain)
+    and row[ceiling_at + 3] == level_text(new_gain.units)
+    and shows_error(row[ceiling_at + 4], pitch, new_gain)
+    and if remarks.size > 0 { row[ceiling_at + 5] == remarks }
 }
 
 fn level_cell(level: Decibels?) -> Text {
@@ -78,19 +96,53 @@ fn settings_table(device: Device, fitted: Fit) -> Text {
   unicode.format_table(rows, [:left, :right, :right, :right, :right, :right])
 }
 
+fn pitch_row(curve: [Pitch], fitted: Fit, at: Size, has_tolerances: Bool) -> List<Text> {
+  require fitted.by_band.response.size == curve.size,
+    fitted.joint.response.size == curve.size,
+    at < curve.size
+  claim shows_pitch(
+    result,
+    curve[at],
+    has_tolerances,
+    fitted.by_band.response[at],
+    fitted.joint.response[at],
+  )
+
+  pitch = curve[at]
+  var row: List<Text> = [hertz(pitch.hz), level_cell(pitch.target_db)]
+  if has_tolerances { row.push(level_cell(pitch.tolerance_db)) }
+  row += [
+    "{pitch.ceiling_db}",
+    "{fitted.by_band.response[at]}",
+    error_cell(fitted.by_band.error_at(curve, at)),
+    "{fitted.joint.response[at]}",
+    error_cell(fitted.joint.error_at(curve, at)),
+  ]
+
+  var remarks = List<Str>()
+  if fitted.by_band.whistles_at(curve, at) { remarks.push("old whistles") }
+  if fitted.by_band.miss_at(curve, at) > 0 { remarks.push("old misses") }
+  if fitted.joint.miss_at(curve, at) > 0 { remarks.push("new misses") }
+  if not remarks.is_empty() { row.push(remarks.join(", ")) }
+  row
+}
+
 fn errors_table(device: Device, fitted: Fit) -> Text {
   claim any unicode.format_table(rows, _) returned text {
     text == result and rows.size == 1 + device.curve.size and every at, pitch in device.curve {
       fitted.by_band.response.get(at) is some(old_gain)
         and fitted.joint.response.get(at) is some(new_gain)
-        and shows_pitch(rows[1 + at], pitch, old_gain, new_gain)
+        and shows_pitch(rows[1 + at], pitch, device.has_tolerances(), old_gain, new_gain)
     }
   }
 
-  var rows: List<List<Text>> = [
-    ["Hz", "target", "ceiling", "old gain", "old error", "new gain", "new error"],
-  ]
-  for at, pitch in device.curve {
+  has_tolerances = device.has_tolerances()
+  var headings: List<Text> = ["Hz", "target"]
+  if has_tolerances { headings.push("tolerance") }
+  headings += ["ceiling", "old gain", "old error", "new gain", "new error"]
+
+  var rows: List<List<Text>> = [headings]
+  for at in 0..device.curve.size {
     invariant rows.size == 1 + at
       and at <= fitted.by_band.response.size
       and at <= fitted.joint.response.size
@@ -98,25 +150,16 @@ fn errors_table(device: Device, fitted: Fit) -> Text {
       shows_pitch(
         rows[1 + k],
         device.curve[k],
+        has_tolerances,
         fitted.by_band.response[k],
         fitted.joint.response[k],
       )
     }
 
-    var row: List<Text> = [
-      hertz(pitch.hz),
-      level_cell(pitch.target_db),
-      "{pitch.ceiling_db}",
-      "{fitted.by_band.response[at]}",
-      error_cell(fitted.by_band.error_at(device.curve, at)),
-      "{fitted.joint.response[at]}",
-      error_cell(fitted.joint.error_at(device.curve, at)),
-    ]
-    if fitted.by_band.whistles_at(device.curve, at) { row.push("old whistles") }
-    rows.push(row)
+    rows.push(pitch_row(device.curve, fitted, at, has_tolerances))
   }
 
-  unicode.format_table(rows, [:right, :right, :right, :right, :right, :right, :right])
+  unicode.format_table(rows, List.filled(headings.size, unicode.Align.right))
 }
 
 table describe(verdict: Verdict) -> Str {
@@ -135,19 +178,62 @@ claim every verdict: Verdict {
 
 fn describe_flaw(device: Device, trial: Trial) -> Text {
   claim (result == "")
-    == (within_ranges(device.bands, trial.steps) and under_ceiling(device.curve, trial.response))
+    == (within_ranges(device.bands, trial.steps)
+      and under_ceiling(device.curve, trial.response)
+      and misses_by_at_most(device.curve, trial.response, 0))
 
   if not trial.is_in_range(device.bands) {
     " (not valid: a step is out of range)"
   } else if trial.first_whistle(device.curve) is not none {
     " (not valid: it passes the ceiling)"
+  } else if trial.worst_miss(device.curve) > 0 {
+    " (not valid: it misses a tolerance)"
+  } else {
+    ""
+  }
+}
+
+// With tolerances, a smaller worst error may be had by missing them further.
+fn describe_error_verdict(device: Device, verdict: Verdict) -> Str {
+  claim result
+    == if verdict == :best_possible and device.has_tolerances() {
+      "the least possible for these tolerances"
+    } else {
+      describe(verdict)
+    }
+
+  if verdict is :best_possible and device.has_tolerances() {
+    return "the least possible for these tolerances"
+  }
+
+  describe(verdict)
+}
+
+fn tolerances_line(device: Device, fitted: Fit) -> Text {
+  claim (result == "") == not device.has_tolerances()
+  claim (result == "Tolerances: met\n")
+    == (device.has_tolerances() and misses_by_at_most(device.curve, fitted.joint.response, 0))
+  claim if not misses_by_at_most(device.curve, fitted.joint.response, 0) {
+    result
+      == "Tolerances: missed by "
+        + level_text(fitted.joint.worst_miss(device.curve).units)
+        + " dB ("
+        + describe(fitted.miss_verdict)
+        + ")\n"
+  }
+
+  miss = fitted.joint.worst_miss(device.curve)
+  if miss > 0 {
+    "Tolerances: missed by {miss} dB ({describe(fitted.miss_verdict)})\n"
+  } else if device.has_tolerances() {
+    "Tolerances: met\n"
   } else {
     ""
   }
 }
 
 fn summary(device: Device, fitted: Fit) -> Text {
-  // Each line has its own setting's worst error, which `worst_error` claims is the furthest miss.
+  // Each line has its own setting's worst error, which `worst_error` claims is the furthest off.
   spec old_worst = level_text(fitted.by_band.worst_error(device.curve).units)
   spec new_worst = level_text(fitted.joint.worst_error(device.curve).units)
   claim result
@@ -158,12 +244,15 @@ fn summary(device: Device, fitted: Fit) -> Text {
       + "\nNew worst error: "
       + new_worst
       + " dB ("
-      + describe(fitted.verdict)
+      + describe_error_verdict(device, fitted.verdict)
       + ")\n"
+      + tolerances_line(device, fitted)
 
   flaw = describe_flaw(device, fitted.by_band)
+  verdict = describe_error_verdict(device, fitted.verdict)
   "Old worst error: {fitted.by_band.worst_error(device.curve)} dB{flaw}\n"
-    + "New worst error: {fitted.joint.worst_error(device.curve)} dB ({describe(fitted.verdict)})\n"
+    + "New worst error: {fitted.joint.worst_error(device.curve)} dB ({verdict})\n"
+    + tolerances_line(device, fitted)
 }
 
 pub fn render(device: Device, fitted: Fit) -> Text {
