@@ -358,3 +358,193 @@ test "lost output counts for more than a miss" with scenarios {
     expect process.wait_for_exit(1m) == 3
   })
 }
+
+test "a pitch that's out of reach doesn't take the others past their tolerances" with scenarios {
+  controls = """
+    name,center_hz,width_octaves,step_db,min_step,max_step
+    low,250,2,1.00,-12,12
+    low-mid,500,2,1.00,-12,12
+    mid,1000,2,1.00,-12,12
+    high-mid,2000,1.5,1.00,-12,12
+    presence,4000,1.5,1.00,-12,12
+    high,8000,1.5,1.00,-12,12
+    """
+
+  curve = """
+    hz,base_db,target_db,ceiling_db,tolerance_db
+    250,14.00,10.00,45.00,1.50
+    350,15.50,11.00,45.00,1.50
+    500,17.00,14.00,45.00,1.50
+    750,18.00,19.00,45.00,1.50
+    1000,18.50,22.00,44.00,1.50
+    1500,19.00,28.00,42.00,1.50
+    2000,21.00,31.00,38.00,1.50
+    3000,24.00,35.00,36.00,1.50
+    4000,22.00,33.00,36.00,1.50
+    6000,18.00,30.00,36.00,
+    8000,-11.00,23.00,38.00,
+    """
+
+  expect_run(controls, curve, CommandResult {
+    stdout: """
+      band      center Hz  dB/step      range  old step  new step
+      low             250     1.00  -12 to 12        -3        -2
+      low-mid         500     1.00  -12 to 12        -4        -4
+      mid            1000     1.00  -12 to 12         3         4
+      high-mid       2000     1.00  -12 to 12         7         5
+      presence       4000     1.00  -12 to 12         4         6
+      high           8000     1.00  -12 to 12        12        12
+
+        Hz  target  tolerance  ceiling  old gain  old error  new gain  new error
+       250   10.00       1.50    45.00      9.60      -0.40     10.71      +0.71
+       350   11.00       1.50    45.00     10.97      -0.03     11.99      +0.99
+       500   14.00       1.50    45.00     13.74      -0.26     14.59      +0.59
+       750   19.00       1.50    45.00     18.54      -0.46     19.32      +0.32
+      1000   22.00       1.50    44.00     22.16      +0.16     22.75      +0.75
+      1500   28.00       1.50    42.00     26.91      -1.09     26.62      -1.38
+      2000   31.00       1.50    38.00     31.38      +0.38     30.63      -0.37
+      3000   35.00       1.50    36.00     34.42      -0.58     34.96      -0.04
+      4000   33.00       1.50    36.00     33.07      +0.07     34.50      +1.50
+      6000   30.00          -    36.00     30.68      +0.68     31.67      +1.67
+      8000   23.00          -    38.00      3.04     -19.96      3.60     -19.40
+
+      Old worst error: 19.96 dB
+      New worst error: 19.40 dB (the least possible for these tolerances)
+      Tolerances: met
+
+      """,
+  })
+}
+
+const three_bands = """
+  name,center_hz,width_octaves,step_db,min_step,max_step
+  low,500,2,1.00,-8,8
+  mid,1400,1.5,1.00,-8,8
+  high,4000,2,1.00,-8,8
+  """
+
+test "an old setting that misses isn't valid, and its smaller error is given up" with scenarios {
+  curve = """
+    hz,base_db,target_db,ceiling_db,tolerance_db
+    500,10.00,12.00,30.00,
+    1000,12.00,16.00,30.00,0.50
+    1500,12.00,18.00,30.00,
+    2000,13.00,19.00,30.00,0.50
+    4000,14.00,17.00,30.00,
+    """
+
+  expect_run(three_bands, curve, CommandResult {
+    stdout: """
+      band  center Hz  dB/step    range  old step  new step
+      low         500     1.00  -8 to 8         1        -1
+      mid        1400     1.00  -8 to 8         5         6
+      high       4000     1.00  -8 to 8         2         4
+
+        Hz  target  tolerance  ceiling  old gain  old error  new gain  new error
+       500   12.00          -    30.00     11.92      -0.08     10.18      -1.82
+      1000   16.00       0.50    30.00     16.33      +0.33     16.31      +0.31
+      1500   18.00          -    30.00     17.76      -0.24     18.87      +0.87
+      2000   19.00       0.50    30.00     17.57      -1.43     18.96      -0.04  old misses
+      4000   17.00          -    30.00     16.86      -0.14     18.95      +1.95
+
+      Old worst error: 1.43 dB (not valid: it misses a tolerance)
+      New worst error: 1.95 dB (the least possible for these tolerances)
+      Tolerances: met
+
+      """,
+  })
+}
+
+test "a new setting that misses is printed, with exit code 5" with scenarios {
+  curve = """
+    hz,base_db,target_db,ceiling_db,tolerance_db
+    500,10.00,12.00,30.00,1.00
+    1000,12.00,16.00,30.00,1.00
+    1500,12.00,18.00,30.00,0.00
+    2000,13.00,20.00,30.00,
+    4000,14.00,19.00,16.00,1.00
+    6000,12.00,,30.00,
+    """
+
+  expect_run(three_bands, curve, CommandResult {
+    exit_code: 5,
+    stdout: """
+      band  center Hz  dB/step    range  old step  new step
+      low         500     1.00  -8 to 8         1         0
+      mid        1400     1.00  -8 to 8         5         6
+      high       4000     1.00  -8 to 8         4         1
+
+        Hz  target  tolerance  ceiling  old gain  old error  new gain  new error
+       500   12.00       1.00    30.00     11.99      -0.01     11.08      -0.92
+      1000   16.00       1.00    30.00     16.61      +0.61     16.39      +0.39
+      1500   18.00       0.00    30.00     18.37      +0.37     18.20      +0.20  old misses, new misses
+      2000   20.00          -    30.00     18.57      -1.43     17.60      -2.40
+      4000   19.00       1.00    16.00     18.86      -0.14     15.99      -3.01  old whistles, new misses
+      6000       -          -    30.00     15.41          -     13.19          -
+
+      Old worst error: 1.43 dB (not valid: it passes the ceiling)
+      New worst error: 3.01 dB (the least possible for these tolerances)
+      Tolerances: missed by 2.01 dB (the least possible)
+
+      """,
+  })
+}
+
+test "a column of blank tolerances changes nothing" with scenarios {
+  curve = """
+    hz,base_db,target_db,ceiling_db,tolerance_db
+    500,10.00,12.00,30.00,
+    1000,12.00,16.00,30.00,
+    1500,12.00,18.00,30.00,
+    2000,13.00,20.00,30.00,
+    4000,14.00,17.00,30.00,
+    """
+
+  expect_run(three_bands, curve, CommandResult {
+    stdout: """
+      band  center Hz  dB/step    range  old step  new step
+      low         500     1.00  -8 to 8         1         1
+      mid        1400     1.00  -8 to 8         5         6
+      high       4000     1.00  -8 to 8         2         3
+
+        Hz  target  ceiling  old gain  old error  new gain  new error
+       500   12.00    30.00     11.92      -0.08     12.15      +0.15
+      1000   16.00    30.00     16.33      +0.33     17.17      +1.17
+      1500   18.00    30.00     17.76      -0.24     19.04      +1.04
+      2000   20.00    30.00     17.57      -2.43     18.74      -1.26
+      4000   17.00    30.00     16.86      -0.14     18.03      +1.03
+
+      Old worst error: 2.43 dB
+      New worst error: 1.26 dB (the least possible)
+
+      """,
+  })
+}
+
+test "a row without a target can leave no safe setting" with scenarios {
+  curve = """
+    hz,base_db,target_db,ceiling_db,tolerance_db
+    500,10.00,12.00,30.00,1.00
+    1000,12.00,16.00,30.00,1.00
+    4000,30.00,,15.00,
+    """
+
+  expect_run(three_bands, curve, CommandResult {
+    exit_code: 1,
+    stderr: "fitbands: no setting stays under the ceiling of 15.00 dB at 4000 Hz: "
+      + "the lowest gives 20.31 dB\n",
+  })
+}
+
+test "a tolerance without a target is bad input" with scenarios {
+  curve = """
+    hz,base_db,target_db,ceiling_db,tolerance_db
+    500,10.00,12.00,30.00,1.00
+    1000,12.00,,30.00,2.00
+    """
+
+  expect_run(three_bands, curve, CommandResult {
+    exit_code: 2,
+    stderr: "fitbands: curve: a tolerance needs a target, on line 3\n",
+  })
+}
