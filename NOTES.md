@@ -28,6 +28,7 @@ tolerance. A pitch's *miss* is how far the size of its error passes its toleranc
   smaller sum. "The least possible" doesn't speak of that sum, and is printed in those cases too.
 - The same files and `--effort` always give the same setting. A larger effort takes another path, so
   it sometimes ends with a larger worst miss or error, unless it gets as far as "the least possible".
+- With tolerances and up to eight bands, ruling out the other settings gets five times the `--effort`.
 - The ceiling holds only at the curve's rows, and with no margin.
 - A row without a target only guards its ceiling. The old module makes its setting without it.
 - If the new setting misses a tolerance, the whole report is printed and the exit code is 5, unless

@@ -329,8 +329,9 @@ test "a curve with no target is refused" with scenarios {
   })
 }
 
+// No setting can meet both rows.
 test "a miss isn't called the least possible if the search ran out of effort" with scenarios {
-  curve = tolerance_header + "650,10,13.33,30,0\n"
+  curve = tolerance_header + "650,10,13.33,30,0\n650,10,13.34,30,0\n"
   scenarios.run(main, autostart: false, files: [("bands", bands), ("curve", curve)], () => {
     ended = run_command("--effort 1 bands curve")
     expect ended.exit_code == 5 and not ended.stdout.contains("the least possible")

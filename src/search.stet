@@ -8,6 +8,10 @@ import ./region { Region, Score, bounds_score }
 // On trial devices, windows of this size cost little, and wider ones seldom found more.
 const max_neighbors = 8
 
+// While a smaller miss is sought, the pitches without a tolerance rule nothing out, so many more
+// regions are left. On trial devices, this did far more than a cleverer choice of band to halve.
+const tolerance_effort_factor = 5
+
 // How many regions each stage of the search may examine. It's a count and not a time, so that the
 // same files always give the same answer.
 pub type Effort = Int where it >= 1, "must be at least 1"
@@ -182,12 +186,23 @@ fn Search.adjust_neighbors(edit self, gains: Gains) {
   }
 }
 
+// The effort for a window over all the bands. A wide device gets no extra, as it's seldom settled
+// and would only take longer.
+fn effort_to_settle(gains: Gains, effort: Effort) -> Int {
+  has_tolerances = gains.tolerances.any(tolerance => tolerance is not none)
+  if has_tolerances and gains.band_count() <= max_neighbors {
+    effort.saturating_mul(tolerance_effort_factor)
+  } else {
+    effort
+  }
+}
+
 // Returns true if no setting is left that would reach the goal.
 fn Search.explore_all(edit self, gains: Gains, goal: Goal, effort: Effort) -> Bool {
   proved require @matches(gains)
 
   score_before = @score
-  @effort_left = effort
+  @effort_left = effort_to_settle(gains, effort)
   is_settled = @explore(gains, 0, gains.band_count(), goal)
 
   // That paid no heed to the smaller errors, so smooth out any setting that it found.
@@ -236,7 +251,7 @@ pub fn improve(gains: Gains, start: [Step], effort: Effort) -> Proposal {
   search.adjust_neighbors(gains)
 
   // With a good setting to beat, a window over all the bands can often rule out every other.
-  has_least_miss = search.explore_all(gains, :smaller_miss, effort)
+  has_least_miss = search.explore_all(gains, :smaller_miss, effort) or search.score.miss == 0
   has_least_worst = search.explore_all(gains, :smaller_worst, effort)
   Proposal { steps: search.steps, has_least_miss, is_best: has_least_miss and has_least_worst }
 }

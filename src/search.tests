@@ -90,3 +90,8 @@ test "a smaller miss is found even if it's too wide a change for any window" {
   expect improve(Gains.measure(Device { bands, curve }), [1] + idle, plenty)
     == Proposal { steps: idle + [1], has_least_miss: true, is_best: true }
 }
+
+test "the largest effort is allowed with tolerances too" {
+  device = Device { bands: [band_at(1000)], curve: [pitch_at(1000, 5, tolerance_db: 0)] }
+  expect improve(Gains.measure(device), [0], Int.max_value()).steps == [5]
+}
