@@ -5,7 +5,9 @@ import ./device { Decibels, Device, Pitch, Step }
 import ./gains { FallingGain, Gains, error_never_falls, origin, was_seen_to_fall }
 import ./old_module { OldModule, Response }
 import ./search { Effort }
-import ./trial { Trial, follows_target, under_ceiling, within_ranges }
+import ./trial {
+  Trial, does_as_well_as, follows_target, misses_by_at_most, under_ceiling, within_ranges,
+}
 
 // Whether another setting could do better.
 pub type Verdict =
@@ -26,6 +28,13 @@ spec fn is_sum(curve: [Pitch], gains: Gains, steps: [Step], response: [Response]
   response.size == curve.size and every at, pitch in curve {
     response[at].units == pitch.base_db.units + gains.total(steps, at)
   }
+}
+
+// The setting is in range, its bands' gains add, and it's under the ceiling.
+spec fn is_safe_sum(device: Device, gains: Gains, steps: [Step], response: [Response]) -> Bool {
+  within_ranges(device.bands, steps)
+    and is_sum(device.curve, gains, steps, response)
+    and under_ceiling(device.curve, response)
 }
 
 // For some setting in range, the C module gave a response that isn't that sum.
@@ -136,10 +145,22 @@ pub fn fit(device: Device, effort: Effort) -> Fit {
   claim if succeeds { within_ranges(device.bands, result.joint.steps) }
   claim if succeeds { under_ceiling(device.curve, result.joint.response) }
 
-  // It meets any tolerance that a valid old setting meets.
+  // Its worst miss is no larger than a safe old setting's.
   claim if succeeds
       and within_ranges(device.bands, result.by_band.steps)
       and under_ceiling(device.curve, result.by_band.response) {
+    every miss: Int {
+      if misses_by_at_most(device.curve, result.by_band.response, miss) {
+        misses_by_at_most(device.curve, result.joint.response, miss)
+      }
+    }
+  }
+
+  // Its worst error is no larger than a valid old setting's.
+  claim if succeeds
+      and within_ranges(device.bands, result.by_band.steps)
+      and under_ceiling(device.curve, result.by_band.response)
+      and misses_by_at_most(device.curve, result.by_band.response, 0) {
     every limit: Decibels {
       if follows_target(device.curve, result.by_band.response, limit) {
         follows_target(device.curve, result.joint.response, limit)
@@ -147,19 +168,36 @@ pub fn fit(device: Device, effort: Effort) -> Fit {
     }
   }
 
-  // If it's called the least possible, it meets any tolerance that another valid setting meets, as
-  // long as the bands' gains add for that setting.
-  claim if succeeds and result.verdict == :best_possible {
+  // If its worst miss is called the least possible, no safe setting has a smaller one, as long as
+  // the bands' gains add for that setting.
+  claim if succeeds and result.miss_verdict == :best_possible {
     any Gains.measure(measured) returned gains {
-      measured == device and every steps: List<Step>, response: List<Response>, limit: Decibels {
-        if within_ranges(device.bands, steps)
-            and is_sum(device.curve, gains, steps, response)
-            and under_ceiling(device.curve, response)
-            and follows_target(device.curve, response, limit) {
-          follows_target(device.curve, result.joint.response, limit)
+      measured == device and every steps: List<Step>, response: List<Response>, miss: Int {
+        if is_safe_sum(device, gains, steps, response)
+            and misses_by_at_most(device.curve, response, miss) {
+          misses_by_at_most(device.curve, result.joint.response, miss)
         }
       }
     }
+  }
+
+  // If its worst error is, nor does any have the same worst miss and a smaller worst error.
+  claim if succeeds and result.verdict == :best_possible {
+    result.miss_verdict == :best_possible
+      and any Gains.measure(measured) returned gains {
+        measured == device
+          and every steps: List<Step>, response: List<Response>, miss: Int, worst: Decibels {
+            if is_safe_sum(device, gains, steps, response)
+                and does_as_well_as(device.curve, response, miss, worst) {
+              does_as_well_as(device.curve, result.joint.response, miss, worst)
+            }
+          }
+      }
+  }
+
+  // The two verdicts agree on whether the bands add.
+  claim if succeeds {
+    (result.miss_verdict == :bands_do_not_add) == (result.verdict == :bands_do_not_add)
   }
 
   // It only says that the bands don't add if they didn't.
@@ -262,6 +300,13 @@ pub fn fit(device: Device, effort: Effort) -> Fit {
     or was_seen_not_to_add(device, gains)
   prove is_sum(device.curve, gains, tried.steps, tried.response)
     or was_seen_not_to_add(device, gains)
+
+  // The proposal is no worse than its start by the table, and so by the C module if they both add.
+  spec start_miss = start.worst_miss(device.curve).units
+  spec start_worst = start.worst_error(device.curve)
+  prove if is_sum(device.curve, gains, start.steps, start.response) {
+    gains.does_as_well_as(tried.steps, start_miss, start_worst.units)
+  }
 
   if can_replace(device, start, tried) {
     bands_add = added_so_far and adds_up(device, gains, tried)

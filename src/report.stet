@@ -96,6 +96,24 @@ fn settings_table(device: Device, fitted: Fit) -> Text {
   unicode.format_table(rows, [:left, :right, :right, :right, :right, :right])
 }
 
+fn add_remark(edit remarks: Text, remark: Str) {
+  if not remarks.is_empty() { remarks.add(", ") }
+  remarks.add(remark)
+}
+
+fn remarks_at(curve: [Pitch], fitted: Fit, at: Size) -> Text {
+  require fitted.by_band.response.size == curve.size,
+    fitted.joint.response.size == curve.size,
+    at < curve.size
+  claim result == remarks_text(curve[at], fitted.by_band.response[at], fitted.joint.response[at])
+
+  var remarks = ""
+  if fitted.by_band.whistles_at(curve, at) { add_remark(edit remarks, "old whistles") }
+  if fitted.by_band.miss_at(curve, at) > 0 { add_remark(edit remarks, "old misses") }
+  if fitted.joint.miss_at(curve, at) > 0 { add_remark(edit remarks, "new misses") }
+  remarks
+}
+
 fn pitch_row(curve: [Pitch], fitted: Fit, at: Size, has_tolerances: Bool) -> List<Text> {
   require fitted.by_band.response.size == curve.size,
     fitted.joint.response.size == curve.size,
@@ -119,11 +137,8 @@ fn pitch_row(curve: [Pitch], fitted: Fit, at: Size, has_tolerances: Bool) -> Lis
     error_cell(fitted.joint.error_at(curve, at)),
   ]
 
-  var remarks = List<Str>()
-  if fitted.by_band.whistles_at(curve, at) { remarks.push("old whistles") }
-  if fitted.by_band.miss_at(curve, at) > 0 { remarks.push("old misses") }
-  if fitted.joint.miss_at(curve, at) > 0 { remarks.push("new misses") }
-  if not remarks.is_empty() { row.push(remarks.join(", ")) }
+  remarks = remarks_at(curve, fitted, at)
+  if not remarks.is_empty() { row.push(remarks) }
   row
 }
 

@@ -61,8 +61,25 @@ spec fn Goal.is_reached(self, gains: Gains, steps: [Step], to_beat: Score) -> Bo
     }
 }
 
+// The bounds admit every setting that would reach the goal, and only safe ones. Unless the goal is
+// a smaller miss, they admit none with a larger worst error.
+spec fn Goal.is_served_by(self, gains: Gains, bounds: Bounds, to_beat: Score) -> Bool {
+  bounds.loudest.size == gains.base_errors.size and every steps: List<Step> {
+    (if @is_reached(gains, steps, to_beat) { bounds.admits(gains, steps) })
+      and if bounds.admits(gains, steps) {
+        gains.is_safe(steps) and (self is :smaller_miss or gains.is_within(steps, to_beat.worst))
+      }
+  }
+}
+
 // What a setting has to stay within to reach the goal. Returns none if no setting could.
 fn Goal.bounds(self, gains: Gains, to_beat: Score) -> Bounds? {
+  claim if result is some(bounds) {
+    @is_served_by(gains, bounds, to_beat)
+  } else {
+    self is :smaller_miss and to_beat.miss == 0
+  }
+
   match self {
     :better_score => Bounds.of(gains, to_beat.miss, to_beat.worst)
     :smaller_miss => if to_beat.miss == 0 { none } else { Bounds.of(gains, to_beat.miss - 1, none) }
@@ -117,7 +134,7 @@ fn push_halves(edit pending: List<Branch>, gains: Gains, region: Region, band: S
 fn Search.explore(edit self, gains: Gains, first: Size, end: Size, goal: Goal) -> Bool {
   proved require @matches(gains), end <= @steps.size
   claim @matches(gains) and is_no_worse(@score, old @score)
-  claim @steps == old @steps or gains.is_safe(@steps)
+  claim (@steps == old @steps and @score == old @score) or gains.is_safe(@steps)
   claim if result and first == 0 and end == @steps.size {
     every rival: List<Step> { not goal.is_reached(gains, rival, @score) }
   }
@@ -139,7 +156,8 @@ fn Search.explore(edit self, gains: Gains, first: Size, end: Size, goal: Goal) -
   var dead_ends = List.filled(gains.band_count(), 0)
   while @effort_left > 0 and pending.pop() is some(branch) {
     invariant @matches(gains) and all_match(pending, gains)
-    invariant @steps == old @steps or gains.is_safe(@steps)
+    invariant is_no_worse(@score, old @score) and goal.is_served_by(gains, bounds, @score)
+    invariant (@steps == old @steps and @score == old @score) or gains.is_safe(@steps)
 
     // A setting that beats the best so far is always in a region that's still to be examined.
     invariant every rival: List<Step> {
@@ -171,7 +189,7 @@ fn Search.explore(edit self, gains: Gains, first: Size, end: Size, goal: Goal) -
 fn Search.adjust_neighbors(edit self, gains: Gains) {
   proved require @matches(gains)
   claim @matches(gains) and is_no_worse(@score, old @score)
-  claim @steps == old @steps or gains.is_safe(@steps)
+  claim (@steps == old @steps and @score == old @score) or gains.is_safe(@steps)
 
   for width in 1..=min(max_neighbors, gains.band_count()) {
     while @effort_left > 0 {
@@ -197,9 +215,14 @@ fn effort_to_settle(gains: Gains, effort: Effort) -> Int {
   }
 }
 
-// Returns true if no setting is left that would reach the goal.
+// Returns true if it ruled out every setting that would reach the goal.
 fn Search.explore_all(edit self, gains: Gains, goal: Goal, effort: Effort) -> Bool {
   proved require @matches(gains)
+  claim @matches(gains) and is_no_worse(@score, old @score)
+  claim (@steps == old @steps and @score == old @score) or gains.is_safe(@steps)
+  claim if result and (goal is :smaller_miss or @score.miss == old @score.miss) {
+    every rival: List<Step> { not goal.is_reached(gains, rival, @score) }
+  }
 
   score_before = @score
   @effort_left = effort_to_settle(gains, effort)
@@ -236,6 +259,7 @@ pub fn improve(gains: Gains, start: [Step], effort: Effort) -> Proposal {
     }
   }
 
+  claim if result.is_best { result.has_least_miss }
   claim if result.is_best {
     every rival: List<Step>, miss: Int, worst: Int {
       if gains.allows(rival)

@@ -35,6 +35,18 @@ pub spec fn misses_by_more(pitch: Pitch, gain: Response, miss: Int) -> Bool {
     and (gain.units - target.units).abs() > tolerance.units + miss
 }
 
+// Whether the worst miss is less than `miss`, or is the same and goes with a worst error of at most
+// `worst`.
+pub spec fn does_as_well_as(
+  curve: [Pitch],
+  response: [Response],
+  miss: Int,
+  worst: Decibels,
+) -> Bool {
+  misses_by_at_most(curve, response, miss - 1)
+    or (misses_by_at_most(curve, response, miss) and follows_target(curve, response, worst))
+}
+
 pub fn Trial.run(device: Device, steps: [Step]) -> Trial {
   require steps.size == device.bands.size
 
@@ -95,6 +107,15 @@ pub fn Trial.worst_error(self, curve: Curve) -> Decibels {
 
   var worst = Decibels(0)
   for at in 0..curve.size {
+    invariant worst >= 0 and every i in 0..at {
+      if curve[i].target_db is some(target) { -worst <= @response[i] - target <= worst }
+    }
+
+    invariant worst == 0 or any i in 0..at {
+      curve[i].target_db is some(target)
+        and (@response[i] - target == worst or target - @response[i] == worst)
+    }
+
     if @error_at(curve, at) is some(error) { worst = max(worst, error.abs()) }
   }
 

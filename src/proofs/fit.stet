@@ -16,6 +16,19 @@ proof fn table_agrees(device: Device, gains: Gains) {
       gains.is_within(steps, limit.units) == follows_target(device.curve, response, limit)
     }
   }
+
+  claim every steps: List<Step>, response: List<Response>, miss: Int {
+    if is_sum(device.curve, gains, steps, response) {
+      gains.misses_by_at_most(steps, miss) == misses_by_at_most(device.curve, response, miss)
+    }
+  }
+
+  claim every steps: List<Step>, response: List<Response>, miss: Int, worst: Decibels {
+    if is_sum(device.curve, gains, steps, response) {
+      gains.does_as_well_as(steps, miss, worst.units)
+        == does_as_well_as(device.curve, response, miss, worst)
+    }
+  }
 }
 
 proof fn lowest_is_quietest(
