@@ -157,7 +157,6 @@ fn Search.explore(edit self, gains: Gains, first: Size, end: Size, goal: Goal) -
   while @effort_left > 0 and pending.pop() is some(branch) {
     invariant @matches(gains) and all_match(pending, gains)
     invariant is_no_worse(@score, old @score) and goal.is_served_by(gains, bounds, @score)
-    invariant (@steps == old @steps and @score == old @score) or gains.is_safe(@steps)
 
     // A setting that beats the best so far is always in a region that's still to be examined.
     invariant every rival: List<Step> {

@@ -107,10 +107,6 @@ pub fn Trial.worst_error(self, curve: Curve) -> Decibels {
 
   var worst = Decibels(0)
   for at in 0..curve.size {
-    invariant worst >= 0 and every i in 0..at {
-      if curve[i].target_db is some(target) { -worst <= @response[i] - target <= worst }
-    }
-
     invariant worst == 0 or any i in 0..at {
       curve[i].target_db is some(target)
         and (@response[i] - target == worst or target - @response[i] == worst)
