@@ -13,6 +13,13 @@ printf 'hz,base_db,target_db,ceiling_db\n500,0,100,100\n1000,0,-100,-100\n' > cu
 "$PROGRAM" bands.csv curve.csv > out
 grep -qx 'New worst error: 0.00 dB (the least possible)' out
 
+# The widest tolerance is still missed, since the ceiling is 400 dB under the target.
+printf 'hz,base_db,target_db,ceiling_db,tolerance_db\n500,0,200,-200,200\n1000,0,,200,\n' > curve.csv
+code=0
+"$PROGRAM" bands.csv curve.csv > out || code=$?
+test "$code" = 5
+grep -qx 'Tolerances: missed by 200.00 dB (the least possible)' out
+
 # Even with both at -200 dB, this is 100 dB over the ceiling.
 printf 'hz,base_db,target_db,ceiling_db\n500,200,200,-200\n' > curve.csv
 code=0
