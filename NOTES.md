@@ -1,7 +1,9 @@
 # Notes
 
 ## Open questions
-None.
+- Should the report say more when `--keep-within` passes over an old setting that whistles or is out
+  of range? The option's ticket makes no exception for one, but rules 1 and 2 forbid keeping it. So
+  the report is the same as without the option, and only its "not valid" says why.
 
 ## Rules that must always hold
 A setting is *safe* if it's in range and under the ceiling, and *valid* if it also meets every
@@ -17,6 +19,9 @@ tolerance. A pitch's *miss* is how far the size of its error passes its toleranc
    least possible, when that's so.
 6. I'm told that the tolerances are met, with exit code 0, just when the printed setting meets every
    one.
+7. With `--keep-within DB`, my worst error is never more than DB above what I'd get without it, and
+   my worst miss is never larger.
+8. I'm only told "old setting kept" when every new step is the old one.
 
 ## Other rules
 - Of the safe settings, the search seeks the least worst miss, and then the least worst error over
@@ -26,9 +31,11 @@ tolerance. A pitch's *miss* is how far the size of its error passes its toleranc
   looks for one by changing up to eight neighboring controls together, and only while its effort
   lasts. So with nine bands or more, or too small an `--effort`, another setting may tie and have a
   smaller sum. "The least possible" doesn't speak of that sum, and is printed in those cases too.
-- The same files and `--effort` always give the same setting. A larger effort takes another path, so
+- The same files and options always give the same setting. A larger effort takes another path, so
   it sometimes ends with a larger worst miss or error, unless it gets as far as "the least possible".
 - With tolerances and up to eight bands, ruling out the other settings gets five times the `--effort`.
+- `--keep-within` reads its number as the files' levels are read, by its value. So 0.500 and 5e-1
+  both mean 0.5, and 0.125 is refused.
 - The ceiling holds only at the curve's rows, and with no margin.
 - A row without a target only guards its ceiling. The old module makes its setting without it.
 - If the new setting misses a tolerance, the whole report is printed and the exit code is 5, unless
