@@ -1,4 +1,4 @@
-// Chooses the new setting. The search only proposes one, and the C module's response to it decides.
+// Finds a new setting. The search only proposes one, and the C module's response to it decides.
 part proofs/fit
 
 import ./device { Decibels, Device, Pitch, Step }
@@ -15,9 +15,21 @@ pub type Verdict =
   | out_of_effort
   | bands_do_not_add  // One of the module's responses wasn't what the search had worked out.
 
-// `by_band` is the old module's setting, and `joint` is the new one. `miss_verdict` is about its
-// worst miss alone, and `verdict` about its worst miss and then its worst error.
-pub data Fit { by_band: Trial, joint: Trial, verdict: Verdict, miss_verdict: Verdict }
+// `by_band` is the old module's setting, and `joint` is the one that the search found.
+// `miss_verdict` is about its worst miss alone, and `verdict` about its worst miss and then its
+// worst error.
+pub data Fit {
+  by_band: Trial,
+  joint: Trial,
+  verdict: Verdict,
+  miss_verdict: Verdict,
+  is_old_kept: Bool = false,
+}
+
+// The setting that's printed as the new one.
+pub fn Fit.chosen(self) -> read Trial {
+  if @is_old_kept { @by_band } else { @joint }
+}
 
 // The response at this pitch is above the ceiling with every control at its lowest. That only
 // makes it certain for the other settings if the bands' gains were seen to add.
@@ -141,7 +153,7 @@ table verdict_on(bands_add: Bool, is_best: Bool) -> Verdict {
 }
 
 pub fn fit(device: Device, effort: Effort) -> Fit {
-  // The new setting can be dialed in, and doesn't whistle.
+  // The setting found can be dialed in, and doesn't whistle.
   claim if succeeds { within_ranges(device.bands, result.joint.steps) }
   claim if succeeds { under_ceiling(device.curve, result.joint.response) }
 

@@ -1,4 +1,4 @@
-// fitbands [--effort N] BANDS CURVE
+// fitbands [--effort N] [--keep-within DB] BANDS CURVE
 import cli
 import io
 import system
@@ -6,6 +6,7 @@ import ./device { Device }
 import ./fit { Fit }
 import ./gains
 import ./input
+import ./keep { Allowance }
 import ./report
 import ./search { Effort }
 import ./trial { misses_by_at_most }
@@ -15,7 +16,11 @@ claim never uses Stdout except [io.write_stdout, cli.read, cli.report]
 
 claim before io.write_stdout(output) {
   io.write_stdout never called
-    and any fit.fit(device, _) returned fitted { output == report.render(device, fitted) }
+    and any keep.choose(device, _, _) returned fitted { output == report.render(device, fitted) }
+}
+
+claim before keep.choose(device, found, _) {
+  any fit.fit(searched, _) returned fitted { searched == device and fitted == found }
 }
 
 // That fit is of the device in the files.
@@ -29,9 +34,12 @@ data Options {
   bands: cli.File,  // CSV with name, center_hz, width_octaves, step_db, min_step and max_step
   curve: cli.File,  // CSV with hz, base_db, target_db, ceiling_db and maybe tolerance_db
   effort: Effort = 200_000,  // how long to search, in groups of settings examined
+  keep_within: Allowance?,  // keep a safe old setting if the search gains at most DB, from 0 to 200
 }
 
-Options is cli.Cli { bands as "BANDS", curve as "CURVE", effort as "--effort N" }
+Options is cli.Cli {
+  bands as "BANDS", curve as "CURVE", effort as "--effort N", keep_within as "--keep-within DB"
+}
 
 table Cause       | exit_code: u8 {
   no_safe_setting | 1
@@ -88,20 +96,20 @@ fn run(options: Options) -> Bool {
     curve: read_file(options.curve, input.read_curve),
   }
 
-  fitted = fit_device(device, options.effort)
+  fitted = keep.choose(device, fit_device(device, options.effort), options.keep_within)
   io.write_stdout(report.render(device, fitted)) catch e {
     fail Failure { cause: :lost_output, message: "the output is incomplete: {e}" }
   }
 
-  fitted.joint.worst_miss(device.curve) == 0
+  fitted.chosen().worst_miss(device.curve) == 0
 }
 
 fn main() -> u8 {
   // Once a setting is chosen, the exit code is 0 or 5 just when its report was written, and 0 just
   // when it also meets every tolerance.
-  claim every fit.fit(device, _) returned fitted {
+  claim every keep.choose(device, _, _) returned fitted {
     if io.write_stdout returned _ {
-      result == if misses_by_at_most(device.curve, fitted.joint.response, 0) { 0 } else { 5 }
+      result == if misses_by_at_most(device.curve, fitted.chosen().response, 0) { 0 } else { 5 }
     } else {
       result == 3
     }

@@ -360,17 +360,17 @@ test "lost output counts for more than a miss" with scenarios {
   })
 }
 
-test "a pitch that's out of reach doesn't take the others past their tolerances" with scenarios {
-  controls = """
-    name,center_hz,width_octaves,step_db,min_step,max_step
-    low,250,2,1.00,-12,12
-    low-mid,500,2,1.00,-12,12
-    mid,1000,2,1.00,-12,12
-    high-mid,2000,1.5,1.00,-12,12
-    presence,4000,1.5,1.00,-12,12
-    high,8000,1.5,1.00,-12,12
-    """
+const six_bands = """
+  name,center_hz,width_octaves,step_db,min_step,max_step
+  low,250,2,1.00,-12,12
+  low-mid,500,2,1.00,-12,12
+  mid,1000,2,1.00,-12,12
+  high-mid,2000,1.5,1.00,-12,12
+  presence,4000,1.5,1.00,-12,12
+  high,8000,1.5,1.00,-12,12
+  """
 
+test "a pitch that's out of reach doesn't take the others past their tolerances" with scenarios {
   curve = """
     hz,base_db,target_db,ceiling_db,tolerance_db
     250,14.00,10.00,45.00,1.50
@@ -386,7 +386,7 @@ test "a pitch that's out of reach doesn't take the others past their tolerances"
     8000,-11.00,23.00,38.00,
     """
 
-  expect_run(controls, curve, CommandResult {
+  expect_run(six_bands, curve, CommandResult {
     stdout: """
       band      center Hz  dB/step      range  old step  new step
       low             250     1.00  -12 to 12        -3        -2
@@ -547,5 +547,123 @@ test "a tolerance without a target is bad input" with scenarios {
   expect_run(three_bands, curve, CommandResult {
     exit_code: 2,
     stderr: "fitbands: curve: a tolerance needs a target, on line 3\n",
+  })
+}
+
+fn expect_run_within(allowance: Str, controls: Str, curve: Str, expected: CommandResult) {
+  scenarios.run(main, autostart: false, files: [("bands", controls), ("curve", curve)], () => {
+    expect run_command("--keep-within {allowance} bands curve") == expected
+  })
+}
+
+const eleven_pitches = """
+  hz,base_db,target_db,ceiling_db
+  250,14.00,10.00,45.00
+  350,15.50,11.00,45.00
+  500,17.00,14.00,45.00
+  750,18.00,19.00,45.00
+  1000,18.50,22.00,44.00
+  1500,19.00,28.00,42.00
+  2000,21.00,31.00,38.00
+  3000,24.00,35.00,36.00
+  4000,22.00,33.00,36.00
+  6000,18.00,30.00,36.00
+  8000,14.00,23.00,38.00
+  """
+
+test "an old setting that's exactly the allowance worse is kept" with scenarios {
+  expect_run_within("0.86", six_bands, eleven_pitches, CommandResult {
+    stdout: """
+      band      center Hz  dB/step      range  old step  new step
+      low             250     1.00  -12 to 12        -3        -3
+      low-mid         500     1.00  -12 to 12        -4        -4
+      mid            1000     1.00  -12 to 12         3         3
+      high-mid       2000     1.00  -12 to 12         6         6
+      presence       4000     1.00  -12 to 12         7         7
+      high           8000     1.00  -12 to 12         6         6
+
+        Hz  target  ceiling  old gain  old error  new gain  new error
+       250   10.00    45.00      9.59      -0.41      9.59      -0.41
+       350   11.00    45.00     10.92      -0.08     10.92      -0.08
+       500   14.00    45.00     13.66      -0.34     13.66      -0.34
+       750   19.00    45.00     18.38      -0.62     18.38      -0.62
+      1000   22.00    44.00     21.89      -0.11     21.89      -0.11
+      1500   28.00    42.00     26.37      -1.63     26.37      -1.63
+      2000   31.00    38.00     30.78      -0.22     30.78      -0.22
+      3000   35.00    36.00     34.69      -0.31     34.69      -0.31
+      4000   33.00    36.00     33.45      +0.45     33.45      +0.45
+      6000   30.00    36.00     28.00      -2.00     28.00      -2.00
+      8000   23.00    38.00     23.01      +0.01     23.01      +0.01
+
+      Old worst error: 2.00 dB
+      New worst error: 2.00 dB (old setting kept: the search found 1.14 dB)
+
+      """,
+  })
+}
+
+test "an old setting that's a hundredth past the allowance isn't kept" with scenarios {
+  expect_run_within("0.85", six_bands, eleven_pitches, CommandResult {
+    stdout: """
+      band      center Hz  dB/step      range  old step  new step
+      low             250     1.00  -12 to 12        -3        -2
+      low-mid         500     1.00  -12 to 12        -4        -5
+      mid            1000     1.00  -12 to 12         3         3
+      high-mid       2000     1.00  -12 to 12         6         7
+      presence       4000     1.00  -12 to 12         7         7
+      high           8000     1.00  -12 to 12         6         7
+
+        Hz  target  ceiling  old gain  old error  new gain  new error
+       250   10.00    45.00      9.59      -0.41     10.11      +0.11
+       350   11.00    45.00     10.92      -0.08     11.01      +0.01
+       500   14.00    45.00     13.66      -0.34     13.27      -0.73
+       750   19.00    45.00     18.38      -0.62     18.10      -0.90
+      1000   22.00    44.00     21.89      -0.11     21.91      -0.09
+      1500   28.00    42.00     26.37      -1.63     27.00      -1.00
+      2000   31.00    38.00     30.78      -0.22     31.77      +0.77
+      3000   35.00    36.00     34.69      -0.31     35.48      +0.48
+      4000   33.00    36.00     33.45      +0.45     34.14      +1.14
+      6000   30.00    36.00     28.00      -2.00     28.90      -1.10
+      8000   23.00    38.00     23.01      +0.01     24.11      +1.11
+
+      Old worst error: 2.00 dB
+      New worst error: 1.14 dB (the least possible)
+
+      """,
+  })
+}
+
+fn expect_never_kept(flaw: Str) {
+  usual = run_command("bands curve")
+  expect usual.stdout.contains("(not valid: {flaw})")
+  expect run_command("--keep-within {each(0, 200)} bands curve") == usual
+}
+
+test "an old setting that whistles is never kept, even at a row without a target" with scenarios {
+  rows = each("500,10,16,14\n1000,10,10,30\n", "500,10,16,30\n1000,10,,11\n")
+  with_curve(rows, () => expect_never_kept("it passes the ceiling"))
+}
+
+test "an old setting that's out of range is never kept"
+    with scenarios, OldModule = OddModule { old_steps: [13, 12] } {
+  with_curve("500,10,35,40\n", () => expect_never_kept("a step is out of range"))
+}
+
+test "an allowance is from 0 to 200, with at most two decimals" with scenarios {
+  with_curve("500,10,16,30\n", () => {
+    for allowance in ["0", "0.01", "0.500", "5e-1", "200"] {
+      expect run_command("--keep-within {allowance} bands curve").exit_code == 0
+    }
+
+    for allowance in ["0.125", "-0.01", "200.01", "1e30", "nan", "1dB", "0,5", ""] {
+      ended = run_command("bands curve --keep-within {allowance}")
+      expect ended.exit_code == 2 and ended.stdout == "" and ended.stderr.contains("keep-within")
+    }
+  })
+}
+
+test "the help shows --keep-within" with scenarios {
+  with_curve("", () => {
+    expect run_command("--help").stdout.contains("--keep-within DB")
   })
 }

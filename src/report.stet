@@ -74,14 +74,16 @@ fn settings_table(device: Device, fitted: Fit) -> Text {
   claim any unicode.format_table(rows, _) returned text {
     text == result and rows.size == 1 + device.bands.size and every i, band in device.bands {
       fitted.by_band.steps.get(i) is some(old_step)
-        and fitted.joint.steps.get(i) is some(new_step)
+        and fitted.chosen().steps.get(i) is some(new_step)
         and shows_band(rows[1 + i], band, old_step, new_step)
     }
   }
 
   var rows: List<List<Text>> = [["band", "center Hz", "dB/step", "range", "old step", "new step"]]
   for i, band in device.bands {
-    invariant rows.size == 1 + i and i <= fitted.by_band.steps.size and i <= fitted.joint.steps.size
+    invariant rows.size == 1 + i
+      and i <= fitted.by_band.steps.size
+      and i <= fitted.chosen().steps.size
 
     rows.push([
       band.name,
@@ -89,7 +91,7 @@ fn settings_table(device: Device, fitted: Fit) -> Text {
       "{band.step_db}",
       "{band.min_step} to {band.max_step}",
       "{fitted.by_band.steps[i]}",
-      "{fitted.joint.steps[i]}",
+      "{fitted.chosen().steps[i]}",
     ])
   }
 
@@ -103,27 +105,27 @@ fn add_remark(edit remarks: Text, remark: Str) {
 
 fn remarks_at(curve: [Pitch], fitted: Fit, at: Size) -> Text {
   require fitted.by_band.response.size == curve.size,
-    fitted.joint.response.size == curve.size,
+    fitted.chosen().response.size == curve.size,
     at < curve.size
-  claim result == remarks_text(curve[at], fitted.by_band.response[at], fitted.joint.response[at])
+  claim result == remarks_text(curve[at], fitted.by_band.response[at], fitted.chosen().response[at])
 
   var remarks = ""
   if fitted.by_band.whistles_at(curve, at) { add_remark(edit remarks, "old whistles") }
   if fitted.by_band.miss_at(curve, at) > 0 { add_remark(edit remarks, "old misses") }
-  if fitted.joint.miss_at(curve, at) > 0 { add_remark(edit remarks, "new misses") }
+  if fitted.chosen().miss_at(curve, at) > 0 { add_remark(edit remarks, "new misses") }
   remarks
 }
 
 fn pitch_row(curve: [Pitch], fitted: Fit, at: Size, has_tolerances: Bool) -> List<Text> {
   require fitted.by_band.response.size == curve.size,
-    fitted.joint.response.size == curve.size,
+    fitted.chosen().response.size == curve.size,
     at < curve.size
   claim shows_pitch(
     result,
     curve[at],
     has_tolerances,
     fitted.by_band.response[at],
-    fitted.joint.response[at],
+    fitted.chosen().response[at],
   )
 
   pitch = curve[at]
@@ -133,8 +135,8 @@ fn pitch_row(curve: [Pitch], fitted: Fit, at: Size, has_tolerances: Bool) -> Lis
     "{pitch.ceiling_db}",
     "{fitted.by_band.response[at]}",
     error_cell(fitted.by_band.error_at(curve, at)),
-    "{fitted.joint.response[at]}",
-    error_cell(fitted.joint.error_at(curve, at)),
+    "{fitted.chosen().response[at]}",
+    error_cell(fitted.chosen().error_at(curve, at)),
   ]
 
   remarks = remarks_at(curve, fitted, at)
@@ -146,7 +148,7 @@ fn errors_table(device: Device, fitted: Fit) -> Text {
   claim any unicode.format_table(rows, _) returned text {
     text == result and rows.size == 1 + device.curve.size and every at, pitch in device.curve {
       fitted.by_band.response.get(at) is some(old_gain)
-        and fitted.joint.response.get(at) is some(new_gain)
+        and fitted.chosen().response.get(at) is some(new_gain)
         and shows_pitch(rows[1 + at], pitch, device.has_tolerances(), old_gain, new_gain)
     }
   }
@@ -160,14 +162,14 @@ fn errors_table(device: Device, fitted: Fit) -> Text {
   for at in 0..device.curve.size {
     invariant rows.size == 1 + at
       and at <= fitted.by_band.response.size
-      and at <= fitted.joint.response.size
+      and at <= fitted.chosen().response.size
     invariant every k in 0..at {
       shows_pitch(
         rows[1 + k],
         device.curve[k],
         has_tolerances,
         fitted.by_band.response[k],
-        fitted.joint.response[k],
+        fitted.chosen().response[k],
       )
     }
 
@@ -224,20 +226,38 @@ fn describe_error_verdict(device: Device, verdict: Verdict) -> Str {
   describe(verdict)
 }
 
+// The search's verdict isn't about a kept old setting, whose worst error may be larger.
+fn new_error_remark(device: Device, fitted: Fit) -> Text {
+  claim if fitted.is_old_kept {
+    result
+      == "old setting kept: the search found "
+        + level_text(fitted.joint.worst_error(device.curve).units)
+        + " dB"
+  } else {
+    result == describe_error_verdict(device, fitted.verdict)
+  }
+
+  if fitted.is_old_kept {
+    "old setting kept: the search found {fitted.joint.worst_error(device.curve)} dB"
+  } else {
+    describe_error_verdict(device, fitted.verdict)
+  }
+}
+
 fn tolerances_line(device: Device, fitted: Fit) -> Text {
   claim (result == "") == not device.has_tolerances()
   claim (result == "Tolerances: met\n")
-    == (device.has_tolerances() and misses_by_at_most(device.curve, fitted.joint.response, 0))
-  claim if not misses_by_at_most(device.curve, fitted.joint.response, 0) {
+    == (device.has_tolerances() and misses_by_at_most(device.curve, fitted.chosen().response, 0))
+  claim if not misses_by_at_most(device.curve, fitted.chosen().response, 0) {
     result
       == "Tolerances: missed by "
-        + level_text(fitted.joint.worst_miss(device.curve).units)
+        + level_text(fitted.chosen().worst_miss(device.curve).units)
         + " dB ("
         + describe(fitted.miss_verdict)
         + ")\n"
   }
 
-  miss = fitted.joint.worst_miss(device.curve)
+  miss = fitted.chosen().worst_miss(device.curve)
   if miss > 0 {
     "Tolerances: missed by {miss} dB ({describe(fitted.miss_verdict)})\n"
   } else if device.has_tolerances() {
@@ -250,7 +270,7 @@ fn tolerances_line(device: Device, fitted: Fit) -> Text {
 fn summary(device: Device, fitted: Fit) -> Text {
   // Each line has its own setting's worst error, which `worst_error` claims is the furthest off.
   spec old_worst = level_text(fitted.by_band.worst_error(device.curve).units)
-  spec new_worst = level_text(fitted.joint.worst_error(device.curve).units)
+  spec new_worst = level_text(fitted.chosen().worst_error(device.curve).units)
   claim result
     == "Old worst error: "
       + old_worst
@@ -259,14 +279,14 @@ fn summary(device: Device, fitted: Fit) -> Text {
       + "\nNew worst error: "
       + new_worst
       + " dB ("
-      + describe_error_verdict(device, fitted.verdict)
+      + new_error_remark(device, fitted)
       + ")\n"
       + tolerances_line(device, fitted)
 
   flaw = describe_flaw(device, fitted.by_band)
-  verdict = describe_error_verdict(device, fitted.verdict)
+  remark = new_error_remark(device, fitted)
   "Old worst error: {fitted.by_band.worst_error(device.curve)} dB{flaw}\n"
-    + "New worst error: {fitted.joint.worst_error(device.curve)} dB ({verdict})\n"
+    + "New worst error: {fitted.chosen().worst_error(device.curve)} dB ({remark})\n"
     + tolerances_line(device, fitted)
 }
 
