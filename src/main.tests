@@ -667,3 +667,168 @@ test "the help shows --keep-within" with scenarios {
     expect run_command("--help").stdout.contains("--keep-within DB")
   })
 }
+
+const narrow_bands = """
+  name,center_hz,width_octaves,step_db,min_step,max_step
+  a,2000,0.7,1.00,-8,8
+  b,2800,0.7,1.00,-8,8
+  c,4000,0.7,1.00,-8,8
+  """
+
+test "with an allowance of 0, a tie keeps the old setting, whatever the squares" with scenarios {
+  curve = """
+    hz,base_db,target_db,ceiling_db
+    80,2.00,8.00,30.00
+    2000,12.00,16.00,30.00
+    2400,12.00,19.00,30.00
+    2800,13.00,19.00,30.00
+    3400,13.00,19.00,30.00
+    4000,14.00,17.00,30.00
+    """
+
+  expect_run_within("0", narrow_bands, curve, CommandResult {
+    stdout: """
+      band  center Hz  dB/step    range  old step  new step
+      a          2000     1.00  -8 to 8         2         2
+      b          2800     1.00  -8 to 8         5         5
+      c          4000     1.00  -8 to 8         1         1
+
+        Hz  target  ceiling  old gain  old error  new gain  new error
+        80    8.00    30.00      2.00      -6.00      2.00      -6.00
+      2000   16.00    30.00     15.81      -0.19     15.81      -0.19
+      2400   19.00    30.00     17.00      -2.00     17.00      -2.00
+      2800   19.00    30.00     18.99      -0.01     18.99      -0.01
+      3400   19.00    30.00     17.06      -1.94     17.06      -1.94
+      4000   17.00    30.00     16.77      -0.23     16.77      -0.23
+
+      Old worst error: 6.00 dB
+      New worst error: 6.00 dB (old setting kept: the search found 6.00 dB)
+
+      """,
+  })
+}
+
+test "the old setting is called kept even if the search found it too" with scenarios {
+  controls = """
+    name,center_hz,width_octaves,step_db,min_step,max_step
+    mid,1400,1.5,1.00,-8,8
+    """
+
+  curve = """
+    hz,base_db,target_db,ceiling_db
+    1400,12.00,17.40,30.00
+    """
+
+  expect_run_within("0.5", controls, curve, CommandResult {
+    stdout: """
+      band  center Hz  dB/step    range  old step  new step
+      mid        1400     1.00  -8 to 8         5         5
+
+        Hz  target  ceiling  old gain  old error  new gain  new error
+      1400   17.40    30.00     17.00      -0.40     17.00      -0.40
+
+      Old worst error: 0.40 dB
+      New worst error: 0.40 dB (old setting kept: the search found 0.40 dB)
+
+      """,
+  })
+}
+
+test "an old setting that meets its tolerances is kept" with scenarios {
+  curve = """
+    hz,base_db,target_db,ceiling_db,tolerance_db
+    500,10.00,12.00,30.00,2.00
+    1000,12.00,16.00,30.00,2.00
+    1500,12.00,18.00,30.00,2.00
+    2000,13.00,19.00,30.00,2.00
+    4000,14.00,17.00,30.00,2.00
+    """
+
+  expect_run_within("1", three_bands, curve, CommandResult {
+    stdout: """
+      band  center Hz  dB/step    range  old step  new step
+      low         500     1.00  -8 to 8         1         1
+      mid        1400     1.00  -8 to 8         5         5
+      high       4000     1.00  -8 to 8         2         2
+
+        Hz  target  tolerance  ceiling  old gain  old error  new gain  new error
+       500   12.00       2.00    30.00     11.92      -0.08     11.92      -0.08
+      1000   16.00       2.00    30.00     16.33      +0.33     16.33      +0.33
+      1500   18.00       2.00    30.00     17.76      -0.24     17.76      -0.24
+      2000   19.00       2.00    30.00     17.57      -1.43     17.57      -1.43
+      4000   17.00       2.00    30.00     16.86      -0.14     16.86      -0.14
+
+      Old worst error: 1.43 dB
+      New worst error: 1.43 dB (old setting kept: the search found 0.90 dB)
+      Tolerances: met
+
+      """,
+  })
+}
+
+test "the allowance doesn't apply to misses" with scenarios {
+  curve = """
+    hz,base_db,target_db,ceiling_db,tolerance_db
+    500,10.00,12.00,30.00,
+    1000,12.00,16.00,30.00,0.50
+    1500,12.00,18.00,30.00,
+    2000,13.00,19.00,30.00,0.50
+    4000,14.00,17.00,30.00,
+    """
+
+  expect_run_within("5", three_bands, curve, CommandResult {
+    stdout: """
+      band  center Hz  dB/step    range  old step  new step
+      low         500     1.00  -8 to 8         1        -1
+      mid        1400     1.00  -8 to 8         5         6
+      high       4000     1.00  -8 to 8         2         4
+
+        Hz  target  tolerance  ceiling  old gain  old error  new gain  new error
+       500   12.00          -    30.00     11.92      -0.08     10.18      -1.82
+      1000   16.00       0.50    30.00     16.33      +0.33     16.31      +0.31
+      1500   18.00          -    30.00     17.76      -0.24     18.87      +0.87
+      2000   19.00       0.50    30.00     17.57      -1.43     18.96      -0.04  old misses
+      4000   17.00          -    30.00     16.86      -0.14     18.95      +1.95
+
+      Old worst error: 1.43 dB (not valid: it misses a tolerance)
+      New worst error: 1.95 dB (the least possible for these tolerances)
+      Tolerances: met
+
+      """,
+  })
+}
+
+test "a kept setting that misses has the search's verdict, and exit code 5" with scenarios {
+  curve = """
+    hz,base_db,target_db,ceiling_db,tolerance_db
+    80,2.00,8.00,30.00,5.00
+    2000,12.00,16.00,30.00,
+    2400,12.00,19.00,30.00,
+    2800,13.00,19.00,30.00,
+    3400,13.00,19.00,30.00,
+    4000,14.00,17.00,30.00,
+    """
+
+  expect_run_within("0.25", narrow_bands, curve, CommandResult {
+    exit_code: 5,
+    stdout: """
+      band  center Hz  dB/step    range  old step  new step
+      a          2000     1.00  -8 to 8         2         2
+      b          2800     1.00  -8 to 8         5         5
+      c          4000     1.00  -8 to 8         1         1
+
+        Hz  target  tolerance  ceiling  old gain  old error  new gain  new error
+        80    8.00       5.00    30.00      2.00      -6.00      2.00      -6.00  old misses, new misses
+      2000   16.00          -    30.00     15.81      -0.19     15.81      -0.19
+      2400   19.00          -    30.00     17.00      -2.00     17.00      -2.00
+      2800   19.00          -    30.00     18.99      -0.01     18.99      -0.01
+      3400   19.00          -    30.00     17.06      -1.94     17.06      -1.94
+      4000   17.00          -    30.00     16.77      -0.23     16.77      -0.23
+
+      Old worst error: 6.00 dB (not valid: it misses a tolerance)
+      New worst error: 6.00 dB (old setting kept: the search found 6.00 dB)
+      Tolerances: missed by 1.00 dB (the least possible)
+
+      """,
+  })
+}
