@@ -95,7 +95,8 @@ fn read_level(word: Str) -> Decibels? {
   some(Decibels.read(word) else panic("it's a level or a dash"))
 }
 
-fn check_report(device: Device, output: Str, best: PlainScore) {
+// `kept` is the old setting's score, if that setting should be printed in place of the best.
+fn check_report(device: Device, output: Str, best: PlainScore, kept: PlainScore? = none) {
   [settings, pitches, summary] = output.split_text("\n\n").list() else panic("it has three parts")
   band_rows = read_table(settings)
   expect band_rows.size == device.bands.size
@@ -108,7 +109,8 @@ fn check_report(device: Device, output: Str, best: PlainScore) {
   curve = device.curve.sorted_by(pitch => pitch.hz)
   expect old_steps
     == OldModule.adjust(device.bands, curve.filter(pitch => pitch.target_db is not none))
-  expect plain_score(device, new_steps) == best
+  expect plain_score(device, new_steps) == (kept else best)
+  if kept is not none { expect new_steps == old_steps }
 
   old_gains = OldModule.response(device.bands, old_steps, curve)
   new_gains = OldModule.response(device.bands, new_steps, curve)
@@ -147,17 +149,25 @@ fn check_report(device: Device, output: Str, best: PlainScore) {
     if old_error is some(error) { old_worst = max(old_worst, error.abs()) }
   }
 
-  ending: Text = if not has_tolerances {
-    "(the least possible)\n"
-  } else if best.miss == 0 {
-    "(the least possible for these tolerances)\nTolerances: met\n"
+  remark: Text = if kept is not none {
+    "old setting kept: the search found {best.worst} dB"
+  } else if has_tolerances {
+    "the least possible for these tolerances"
   } else {
-    "(the least possible for these tolerances)\n"
-      + "Tolerances: missed by {best.miss} dB (the least possible)\n"
+    "the least possible"
+  }
+
+  ending: Text = if not has_tolerances {
+    ""
+  } else if best.miss == 0 {
+    "Tolerances: met\n"
+  } else {
+    "Tolerances: missed by {best.miss} dB (the least possible)\n"
   }
 
   expect summary
-    == "Old worst error: {old_worst} dB{flaw}\nNew worst error: {best.worst} dB {ending}"
+    == "Old worst error: {old_worst} dB{flaw}\n"
+      + "New worst error: {(kept else best).worst} dB ({remark})\n{ending}"
 }
 
 fn is_past(error: Decibels?, tolerance: Decibels?) -> Bool {
@@ -178,6 +188,34 @@ test "any small device's report reads back as the C module's answers" (sketch: S
     }
 
     expect run_command("bands curve") == ended
+  })
+}
+
+test "any small device's old setting is kept just when it's safe and near enough" (sketch: Sketch)
+    with scenarios {
+  device = sketch.device()
+  best = plain_best_score(device)
+  targeted = device.targeted_pitches().sorted_by(pitch => pitch.hz)
+  old_score = plain_score(device, OldModule.adjust(device.bands, targeted))
+  var allowances: List<Decibels> = [0, 200]
+  if (old_score, best) is (some(kept), some(found)) and kept.worst > found.worst {
+    allowances += [kept.worst - found.worst, kept.worst - found.worst - 0.01]
+  }
+
+  scenarios.run(main, autostart: false, () => {
+    write_device(device)
+    usual = run_command("bands curve")
+    for allowance in allowances {
+      ended = run_command("--keep-within {allowance} bands curve")
+      if (old_score, best) is (some(kept), some(found))
+          and kept.miss <= found.miss
+          and kept.worst - found.worst <= allowance {
+        expect ended.exit_code == (if kept.miss == 0 { 0 } else { 5 }) and ended.stderr == ""
+        check_report(device, ended.stdout, found, kept)
+      } else {
+        expect ended == usual
+      }
+    }
   })
 }
 
@@ -830,5 +868,39 @@ test "a kept setting that misses has the search's verdict, and exit code 5" with
       Tolerances: missed by 1.00 dB (the least possible)
 
       """,
+  })
+}
+
+test "a kept setting's miss isn't called the least possible if the bands don't add"
+    with scenarios, OldModule = OddModule { resonance: 3, old_steps: [5, 0] } {
+  curve = tolerance_header + "500,10,24,25,1\n"
+  scenarios.run(main, autostart: false, files: [("bands", bands), ("curve", curve)], () => {
+    ended = run_command("--keep-within 0 bands curve")
+    expect ended.exit_code == 5
+    expect ended.stdout.ends_with("""
+      New worst error: 9.00 dB (old setting kept: the search found 9.00 dB)
+      Tolerances: missed by 8.00 dB (maybe not the least: the C module's bands don't add up as the search expects)
+
+      """)
+  })
+}
+
+// Each step adds 1 dB, so no setting misses by less than 0.5. An effort of 1 is enough to show that
+// for two bands, but not for three.
+test "a kept setting's miss is only called the least possible if the search got that far"
+    with scenarios {
+  (band_count, verdict) =
+    each((2, "the least possible"), (3, "the least found: a larger --effort may find less"))
+  controls = "name,center_hz,width_octaves,step_db,min_step,max_step\n"
+    + "low,500,2,1,-12,12\n".repeat(band_count)
+  curve = tolerance_header + "500,10,15.5,25,0\n"
+  scenarios.run(main, autostart: false, files: [("bands", controls), ("curve", curve)], () => {
+    ended = run_command("--effort 1 --keep-within 0 bands curve")
+    expect ended.exit_code == 5
+    expect ended.stdout.ends_with("""
+      New worst error: 0.50 dB (old setting kept: the search found 0.50 dB)
+      Tolerances: missed by 0.50 dB ({verdict})
+
+      """)
   })
 }
