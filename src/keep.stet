@@ -1,6 +1,7 @@
 // Keeps the old setting when the search gained too little to be worth dialing in.
 import ./device { Decibels, Device }
 import ./fit { Fit }
+import ./trial { misses_by_at_most, under_ceiling, within_ranges }
 
 // How much worst error may be given up to keep the old setting.
 pub type Allowance = Decibels where 0 <= it <= 200, "must be from 0 to 200 dB"
@@ -14,6 +15,22 @@ fn can_keep_old(device: Device, found: Fit, allowance: Allowance) -> Bool {
 
 // Chooses between the old setting and the one that the search found.
 pub fn choose(device: Device, take found: Fit, keep_within: Allowance?) -> Fit {
+  // Both settings and both verdicts are as the search left them.
+  claim result == Fit { ..found, is_old_kept: result.is_old_kept }
+
+  // The old setting is kept just when that's asked for, and it's safe and near enough.
+  claim result.is_old_kept
+    == (keep_within is some(allowed)
+      and within_ranges(device.bands, found.by_band.steps)
+      and under_ceiling(device.curve, found.by_band.response)
+      and misses_by_at_most(
+        device.curve,
+        found.by_band.response,
+        found.joint.worst_miss(device.curve).units,
+      )
+      and found.by_band.worst_error(device.curve).units
+        <= found.joint.worst_error(device.curve).units + allowed.units)
+
   is_old_kept = keep_within is some(allowance) and can_keep_old(device, found, allowance)
   Fit { ..found, is_old_kept }
 }

@@ -9,7 +9,7 @@ import ./input
 import ./keep { Allowance }
 import ./report
 import ./search { Effort }
-import ./trial { misses_by_at_most }
+import ./trial { misses_by_at_most, under_ceiling, within_ranges }
 
 // All that's printed, but for --help, is one report of a fit that passed its checks.
 claim never uses Stdout except [io.write_stdout, cli.read, cli.report]
@@ -90,6 +90,39 @@ fn run(options: Options) -> Bool {
   claim succeeds == (io.write_stdout returned _)
   claim (fails Failure { cause: :no_safe_setting, .. })
     == (fit.fit failed fit.NoSafeSetting { is_certain: true, .. })
+
+  // Whichever setting is printed as the new one can be dialed in, and doesn't whistle.
+  claim before report.render(shown, printed) {
+    within_ranges(shown.bands, printed.chosen().steps)
+      and under_ceiling(shown.curve, printed.chosen().response)
+  }
+
+  // It misses by no more than a safe old setting, and its error is no worse than a valid one's.
+  claim before report.render(shown, printed) {
+    if within_ranges(shown.bands, printed.by_band.steps)
+        and under_ceiling(shown.curve, printed.by_band.response) {
+      printed.chosen().worst_miss(shown.curve) <= printed.by_band.worst_miss(shown.curve)
+        and if misses_by_at_most(shown.curve, printed.by_band.response, 0) {
+          printed.chosen().worst_error(shown.curve) <= printed.by_band.worst_error(shown.curve)
+        }
+    }
+  }
+
+  // It's the search's own without --keep-within, and otherwise no worse than that allows.
+  claim before keep.choose(_, _, keep_within) { keep_within == options.keep_within }
+  claim before report.render(shown, printed) {
+    any fit.fit(searched, effort) returned found {
+      searched == shown
+        and effort == options.effort
+        and if options.keep_within is some(allowance) {
+          printed.chosen().worst_miss(shown.curve) <= found.joint.worst_miss(shown.curve)
+            and printed.chosen().worst_error(shown.curve).units
+              <= found.joint.worst_error(shown.curve).units + allowance.units
+        } else {
+          printed.chosen() == found.joint
+        }
+    }
+  }
 
   device = Device {
     bands: read_file(options.bands, input.read_bands),

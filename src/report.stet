@@ -228,6 +228,7 @@ fn describe_error_verdict(device: Device, verdict: Verdict) -> Str {
 
 // The search's verdict isn't about a kept old setting, whose worst error may be larger.
 fn new_error_remark(device: Device, fitted: Fit) -> Text {
+  claim if result.contains("old setting kept") { fitted.chosen().steps == fitted.by_band.steps }
   claim if fitted.is_old_kept {
     result
       == "old setting kept: the search found "
