@@ -48,6 +48,16 @@ write_curve 30
 "$PROGRAM" bands.csv curve.csv > out
 check_report 1
 
+old=$(awk '/^Old worst/ { print $4 }' out)
+found=$(awk '/^New worst/ { print $4 }' out)
+"$PROGRAM" --keep-within 200 bands.csv curve.csv > kept
+grep -qxF "New worst error: $old dB (old setting kept: the search found $found dB)" kept
+test "$(awk '/^b[0-9]/ && $7 == $8' kept | wc -l)" -eq 32
+
 write_curve 18
 "$PROGRAM" bands.csv curve.csv > out
 check_report 0
+
+# No allowance keeps an old setting that whistles.
+"$PROGRAM" --keep-within 200 bands.csv curve.csv > allowed
+diff out allowed
