@@ -1,5 +1,64 @@
 # Reviews
 
+## 2027-01-09, a second review, at 2dbb9f0
+**One small bug, which gives no wrong setting.** I looked where the review below didn't. The code is
+the same, so its five gaps are still open.
+
+### Bug
+1. **The files refuse a number whose exponent is zero or positive, and give a false reason.**
+
+       sed 's/^250,14,/250,1.40E+01,/' examples/curve.csv > c.csv
+       tmp/main examples/bands.csv c.csv
+
+   The right answer is the report in examples/report.txt. NOTES.md says that the files' levels and
+   `--keep-within` are read alike, by value, and this value is 14. The program exits with 2, and says
+   "base_db: must be a number with at most 2 decimal places, on line 2". It also refuses `14e0`,
+   `0.00E+00`, and `1e3` as a pitch or a center. Yet it reads `140e-1` and `14e-0` as 14, and accepts
+   `--keep-within 1.40E+01`. So a curve that an instrument or a script wrote with `%e` can't be read.
+
+### For the owner to decide, worst first
+1. **A row without a target has no floor, so a control may be cut far for almost nothing.** Blank the
+   four targets under 1000 Hz in examples/curve.csv. The new setting has `low` and `low-mid` at -12,
+   and 250 Hz falls from a base gain of 14 dB to -2.29, with no remark. With both held to -5 or more,
+   it gets 10.47 dB, and the worst error only goes from 1.10 dB to 1.12. README.md warns of a band
+   that's turned up, but not of one that's turned down. Should the report flag a control at its limit?
+2. **Eight bands aren't always settled when they're evenly spaced in Hz.** The tolerances' ticket
+   asked that ordinary devices of up to eight be settled at the default effort. Of about 360 with 1 dB
+   steps and centers 900 Hz apart, 26 weren't, and 24 of those had a range of -20 to 20. All of about
+   800 with centers spaced by octaves or at audiogram pitches were. The report does say "the least
+   found", and 25 times the effort changed no pass or fail, but once took the worst error from
+   12.18 dB to 3.60. The files below give 2.76 dB, and 2.47 with `--effort 5000000`. Is such a device
+   ordinary?
+
+       awk 'BEGIN { print "name,center_hz,width_octaves,step_db,min_step,max_step"
+         for (i = 0; i < 8; i++) printf "b%d,%d,2,1,-20,20\n", i, 500 + 900*i }' > b.csv
+       awk 'BEGIN { print "hz,base_db,target_db,ceiling_db,tolerance_db"
+         for (i = 0; i < 16; i++) { x = i / 3
+           printf "%.0f,20,%.2f,40,%s\n", 250 * 2^x, 20 + 6*sin(1.1*x + 10) + 2*sin(2.7*x + 20),
+             (x >= 1 && x <= 4 ? 1 : "") } }' > c.csv
+
+3. **With a pitch listed twice, the rows' order changes the old setting.** Add `1000,18.5,26,44` to
+   examples/curve.csv. The old worst error is 4.11 dB if it comes last, and 4.47 if it comes first. So
+   `--keep-within 2.2` keeps the old setting for one order only. NOTES.md lets the stand-in take
+   either row. Should order matter?
+
+### What I tried
+- 600 devices of 4 to 16 bands, built from a setting with no error. "The least possible" was only said
+  of 0.00 dB. Eleven with 10 bands or more exited with 5 and "the least found", as in gap 4 below.
+- 2,000 devices of 6 to 8 bands, with each "no setting" checked by a separate calculation. On 281 of
+  them I shifted the levels and pitches, shuffled the rows, added slack rows, wide tolerances or a fixed
+  band, and lowered the ceiling to the answer. No settled worst miss or error changed.
+- 200 devices with a pitch out of reach, a notch in the ceiling or two targets at one pitch. And 100
+  with fine steps, twin controls or a volume control, at up to 256 pitches. The slowest of those took
+  23 seconds.
+- About 100 spellings of numbers and layouts from spreadsheets: `#N/A`, overflowing values, lone CRs,
+  blank rows and columns, and moved columns. A blank tolerance heading acts as in gap 1 below.
+- The program linked, moved, run 40 times at once and interrupted, and its curve replaced or its C
+  process killed during a run. Without its .foreign folder it says so, but exits with 2, as for bad
+  input.
+- In a scratch copy, a C module that prints, exits or aborts. Its print goes to standard error, and
+  the others exit with 101 and no report.
+
 ## 2027-01-09, at 0b8308e
 **No bug found.** The gaps below are within the written rules, but could hurt a user.
 
