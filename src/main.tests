@@ -904,3 +904,34 @@ test "a kept setting's miss is only called the least possible if the search got 
       """)
   })
 }
+
+const one_band = "name,center_hz,width_octaves,step_db,min_step,max_step\na,1000,2,1.00,-12,12\n"
+
+test "a mistyped tolerance heading doesn't pass a device that fails" with scenarios {
+  curve = "hz,base_db,target_db,ceiling_db,tolerance_dB\n1000,10,15.4,30,0.1\n"
+  expect_run(one_band, curve, CommandResult {
+    exit_code: 2,
+    stderr: "fitbands: curve: tolerance_dB: a column of tolerances must be named tolerance_db\n",
+  })
+}
+
+test "beside tolerance_db, other columns are ignored whatever their headings" with scenarios {
+  curve = "hz,base_db,target_db,ceiling_db,tolerance_db,old_tolerance,note\r\n"
+    + "1000,10,15.4,30,0.1,2,\"rig B, 2\"\" tube\"\r\n"
+
+  expect_run(one_band, curve, CommandResult {
+    exit_code: 5,
+    stdout: """
+      band  center Hz  dB/step      range  old step  new step
+      a          1000     1.00  -12 to 12         5         5
+
+        Hz  target  tolerance  ceiling  old gain  old error  new gain  new error
+      1000   15.40       0.10    30.00     15.00      -0.40     15.00      -0.40  old misses, new misses
+
+      Old worst error: 0.40 dB (not valid: it misses a tolerance)
+      New worst error: 0.40 dB (the least possible for these tolerances)
+      Tolerances: missed by 0.30 dB (the least possible)
+
+      """,
+  })
+}
