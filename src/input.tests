@@ -99,3 +99,37 @@ test "a tolerance on a row without a target is refused" {
   expect curve_problem(tolerance_header + "500,10,12,30,1\n1000,12,,30," + each("2", "0"))
     == "a tolerance needs a target, on line 3"
 }
+
+// Three of these make a heading, so many have "tol" in them and many just fall short of it.
+table HeadingPiece | text: Str {
+  nothing          | ""
+  tol              | "tol"
+  loud_tol         | "TOL"
+  to               | "tO"
+  l                | "L"
+  rest             | "erance_db"
+  unit             | " (dB)"
+  space            | " "
+  no_break_space   | "\u{a0}"
+  form_feed        | "\u{c}"
+  right_heading    | "tolerance_db"
+}
+
+test "tolerances under a heading with tol in it are read or refused, and never dropped" {
+  heading = each(HeadingPiece.all).text + each(HeadingPiece.all).text + each(HeadingPiece.all).text
+  name = heading.trim_chars(" ")
+  text = "hz,base_db,{heading},target_db,ceiling_db\n500,10,0.5,12,30\n"
+  if name == "tolerance_db" {
+    expect read_curve(text)[0].tolerance_db == 0.5
+    return
+  }
+
+  if name.upper_ascii().contains("TOL") {
+    expect curve_problem(text).contains(name) and curve_problem(text).contains("tolerance_db")
+  } else {
+    expect read_curve(text)[0].tolerance_db is none
+  }
+
+  beside = "hz,base_db,{heading},target_db,ceiling_db,tolerance_db\n500,10,0.5,12,30,1\n"
+  expect read_curve(beside)[0].tolerance_db == 1
+}
