@@ -51,9 +51,10 @@ tolerance. A pitch's *miss* is how far the size of its error passes its toleranc
 - Levels, and a control's gain at either end of its range, are from -200 to 200 dB, and tolerances
   from 0 to 200. Levels, tolerances and pitches have at most two decimal places, and widths three.
   Anything else is refused, not rounded, and so is a tolerance on a row without a target.
-- Every column but `tolerance_db` is required, and others are ignored, but no two may have the same
-  name. Each file has to be UTF-8. There has to be a band, and a row with a target. Bands' names may
-  be blank or repeated.
+- Every column but `tolerance_db` is required, and no two may have the same name. Each file has to be
+  UTF-8. There has to be a band, and a row with a target. Bands' names may be blank or repeated.
+- A curve that's refused for a heading with "tol" in it is refused even if that column is empty. Of
+  several such headings, the message gives the first.
 - Rows may come in any order, and go to the C module and the report from low pitch to high. A pitch
   may be listed twice, and both rows then count.
 - The stand-in's old setting comes from four passes over the bands. Each band is set for the

@@ -4,6 +4,9 @@ import ./device { Band, Bands, Curve, Pitch }
 
 pub data BadInput { message: Text }
 
+// What `trim_cells` removes from around a cell or a heading.
+const padding = ascii_set(" \t")
+
 fn read_rows<T: csv.Csv + Owned>(text: Str, optional_columns: [Str] = []) -> List<T> {
   options = csv.RecordOptions { allow_missing: optional_columns, trim_cells: true }
   csv.decode<T>(text, ',', options) catch e { fail BadInput { message: "{e}" } }
@@ -16,8 +19,19 @@ pub fn read_bands(text: Str) -> Bands {
   bands
 }
 
+// The column is optional, so a slip in its heading would otherwise turn every tolerance off.
+fn refuse_mistyped_tolerance(text: Str) {
+  names = csv.named_reader(text, ',').names catch e { fail BadInput { message: "{e}" } }
+  headings = names.map(name => name.trim_chars(padding))
+  if headings.has("tolerance_db") { return }
+  if headings.first_where(heading => heading.lower_ascii().contains("tol")) is some(mistyped) {
+    fail BadInput { message: "{mistyped}: a column of tolerances must be named tolerance_db" }
+  }
+}
+
 // Returns the pitches from low to high, whatever their order in the file.
 pub fn read_curve(text: Str) -> Curve {
   curve = read_rows<Pitch>(text, ["tolerance_db"]).sorted_by(pitch => pitch.hz)
+  refuse_mistyped_tolerance(text)
   Curve.of(curve) else fail BadInput { message: "there are no measured pitches with a target" }
 }
