@@ -935,3 +935,42 @@ test "beside tolerance_db, other columns are ignored whatever their headings" wi
       """,
   })
 }
+
+test "ditto marks in the curve's notes don't lose a row's ceiling" with scenarios {
+  curve = """
+    hz,base_db,target_db,ceiling_db,tolerance_db,note
+    250,14,10,45,,
+    500,17,14,45,1,
+    1000,18.5,22,44,1,
+    1500,19,28,42,1,
+    2000,21,31,38,1,
+    3000,24,35,36,1,
+    4000,22,33,36,1,
+    6000,18,32,36,,"
+    8000,14,,24,,"
+
+    """
+
+  expect_run(six_bands, curve, CommandResult {
+    exit_code: 2,
+    stderr: "fitbands: curve: a cell has a line break in it, in the row that begins on line 9\n",
+  })
+}
+
+test "ditto marks in the bands' notes don't lose a control" with scenarios {
+  controls = """
+    name,center_hz,width_octaves,step_db,min_step,max_step,note
+    low,250,2,1,-12,12,
+    low-mid,500,2,1,-12,12,
+    mid,1000,2,1,-12,12,"
+    high-mid,2000,1.5,1,-12,12,"
+    presence,4000,1.5,1,-12,12,
+    high,8000,1.5,1,-12,12,
+
+    """
+
+  expect_run(controls, eleven_pitches, CommandResult {
+    exit_code: 2,
+    stderr: "fitbands: bands: a cell has a line break in it, in the row that begins on line 4\n",
+  })
+}
