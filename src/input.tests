@@ -133,3 +133,54 @@ test "tolerances under a heading with tol in it are read or refused, and never d
   beside = "hz,base_db,{heading},target_db,ceiling_db,tolerance_db\n500,10,0.5,12,30,1\n"
   expect read_curve(beside)[0].tolerance_db == 1
 }
+
+// What a person might leave in a column of notes. `breaks` says that the cell runs past its line,
+// or has a carriage return in it.
+table Note       | cell: Str           | breaks: Bool {
+  blank          | ""                  | false
+  words          | "rig B"             | false
+  quoted         | "\"B, 2\"\" tube\"" | false
+  empty_quotes   | "\"\""              | false
+  ditto          | "\""                | true
+  left_open      | "\"as \"\"above"    | true
+  two_lines      | "\"one\ntwo\""      | true
+  two_crlf_lines | "\"one\r\ntwo\""    | true
+  ends_in_break  | "\"one\n\""         | true
+  quoted_return  | "\"one\rtwo\""      | true
+  bare_return    | "one\rtwo"          | true
+}
+
+data NotedLine { note: Note, follows_blank_line: Bool }
+
+// The first line is the header.
+data NotedFile {
+  lines: List<NotedLine> where 2 <= it.size <= 5,
+  has_notes_first: Bool,
+  has_crlf: Bool,
+  has_byte_order_mark: Bool,
+}
+
+// `count_rows` reads a file that has this header, and this row on each of its other lines.
+fn NotedFile.check(self, header: Str, row: Str, count_rows: fn(Str) -> Int fails BadInput) {
+  ending = if @has_crlf { "\r\n" } else { "\n" }
+  var text: Text = if @has_byte_order_mark { "\u{feff}" } else { "" }, first_broken: Int? = none
+  for i, line in @lines {
+    if line.follows_blank_line { text.add(ending) }
+    if line.note.breaks and first_broken is none { first_broken = text.count("\n") + 1 }
+    cells = if i == 0 { header } else { row }
+    text.add(if @has_notes_first { "{line.note.cell},{cells}" } else { "{cells},{line.note.cell}" })
+    text.add(ending)
+  }
+
+  if first_broken is some(line) {
+    message = "a cell has a line break in it, in the row that begins on line {line}"
+    expect count_rows(text) fails BadInput(problem) and problem.message == message
+  } else {
+    expect count_rows(text) == @lines.size - 1
+  }
+}
+
+test "each line of either file is a row, or the file is refused at that row" (file: NotedFile) {
+  file.check(band_header.trim(), "a,500,1,1,0,1", text => read_bands(text).size)
+  file.check(curve_header.trim(), "500,10,12,30", text => read_curve(text).size)
+}
