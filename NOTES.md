@@ -22,6 +22,7 @@ tolerance. A pitch's *miss* is how far the size of its error passes its toleranc
 7. With `--keep-within DB`, my worst error is never more than DB above what I'd get without it, and
    my worst miss is never larger.
 8. I'm only told "old setting kept" when every new step is the old one.
+9. No line of my files is swallowed by another row's cell: the file is refused instead.
 
 ## Other rules
 - Of the safe settings, the search seeks the least worst miss, and then the least worst error over
@@ -55,6 +56,8 @@ tolerance. A pitch's *miss* is how far the size of its error passes its toleranc
   UTF-8. There has to be a band, and a row with a target. Bands' names may be blank or repeated.
 - A curve that's refused for a heading with "tol" in it is refused even if that column is empty. Of
   several such headings, the message gives the first.
+- A carriage return that isn't followed by a line feed counts as a line break in a cell, with quotes
+  or without. So does the end of a line on which a quote is left open.
 - Rows may come in any order, and go to the C module and the report from low pitch to high. A pitch
   may be listed twice, and both rows then count.
 - The stand-in's old setting comes from four passes over the bands. Each band is set for the

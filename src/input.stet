@@ -7,7 +7,26 @@ pub data BadInput { message: Text }
 // What `trim_cells` removes from around a cell or a heading.
 const padding = ascii_set(" \t")
 
+fn ends_inside_quotes(line: Str) -> Bool {
+  _ = csv.rows(line, ',') catch e { return e.kind == :unclosed_quote }
+  false
+}
+
+// CSV lets a quoted cell run over several lines, so two stray quotes would swallow the rows between
+// them. Each line is read by itself here, which also catches a quote that's never closed.
+fn refuse_line_breaks(text: Str) {
+  line_feeds = text.count("\n")
+  for i, line in text.lines() {
+    if line.has('\r') or (i < line_feeds and ends_inside_quotes(line)) {
+      fail BadInput {
+        message: "a cell has a line break in it, in the row that begins on line {i + 1}",
+      }
+    }
+  }
+}
+
 fn read_rows<T: csv.Csv + Owned>(text: Str, optional_columns: [Str] = []) -> List<T> {
+  refuse_line_breaks(text)
   options = csv.RecordOptions { allow_missing: optional_columns, trim_cells: true }
   csv.decode<T>(text, ',', options) catch e { fail BadInput { message: "{e}" } }
 }

@@ -184,3 +184,9 @@ test "each line of either file is a row, or the file is refused at that row" (fi
   file.check(band_header.trim(), "a,500,1,1,0,1", text => read_bands(text).size)
   file.check(curve_header.trim(), "500,10,12,30", text => read_curve(text).size)
 }
+
+test "a stray quote that holds no line break is refused as what it is" {
+  expect curve_problem(curve_header + "500,10,12,\"30") == "a quote isn't closed, on line 2"
+  expect curve_problem(curve_header + "500,10,12,3\"0\n")
+    .starts_with("an unquoted cell contains a quote, on line 2")
+}
