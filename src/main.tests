@@ -974,3 +974,165 @@ test "ditto marks in the bands' notes don't lose a control" with scenarios {
     stderr: "fitbands: bands: a cell has a line break in it, in the row that begins on line 4\n",
   })
 }
+
+fn ten_bands(width_octaves: Str) -> Text {
+  var controls = "name,center_hz,width_octaves,step_db,min_step,max_step\n"
+  for i, hz in [250, 367, 540, 794, 1167, 1714, 2520, 3703, 5443, 8000] {
+    controls.add("b{i + 1},{hz},{width_octaves},1.00,-12,12\n")
+  }
+
+  controls
+}
+
+test "tolerances don't fail a wide device that meets them when they're blank" with scenarios {
+  curve = """
+    hz,base_db,target_db,ceiling_db,tolerance_db
+    250,20.00,21.66,60.00,
+    281,20.00,21.53,60.00,
+    315,20.00,21.39,60.00,
+    354,20.00,21.37,60.00,
+    397,20.00,21.57,60.00,
+    445,20.00,21.89,60.00,
+    500,20.00,22.14,60.00,0.05
+    561,20.00,22.13,60.00,0.05
+    630,20.00,21.72,60.00,0.05
+    707,20.00,21.20,60.00,0.05
+    794,20.00,20.70,60.00,0.05
+    891,20.00,20.43,60.00,0.05
+    1000,20.00,20.30,60.00,0.05
+    1122,20.00,20.23,60.00,0.05
+    1260,20.00,20.13,60.00,0.05
+    1414,20.00,19.92,60.00,0.05
+    1587,20.00,19.62,60.00,0.05
+    1782,20.00,19.29,60.00,0.05
+    2000,20.00,18.96,60.00,0.05
+    2245,20.00,18.71,60.00,0.05
+    2520,20.00,18.62,60.00,0.05
+    2828,20.00,18.70,60.00,0.05
+    3175,20.00,18.80,60.00,0.05
+    3564,20.00,18.81,60.00,0.05
+    4000,20.00,18.62,60.00,0.05
+    4490,20.00,18.29,60.00,
+    5040,20.00,18.09,60.00,
+    5657,20.00,18.12,60.00,
+    6350,20.00,18.57,60.00,
+    7127,20.00,19.17,60.00,
+    8000,20.00,19.74,60.00,
+    """
+
+  expect_run(ten_bands("1.5"), curve, CommandResult {
+    stdout: """
+      band  center Hz  dB/step      range  old step  new step
+      b1          250     1.00  -12 to 12         2         2
+      b2          367     1.00  -12 to 12        -2        -2
+      b3          540     1.00  -12 to 12         3         4
+      b4          794     1.00  -12 to 12        -1        -2
+      b5         1167     1.00  -12 to 12         1         1
+      b6         1714     1.00  -12 to 12        -1         0
+      b7         2520     1.00  -12 to 12        -1        -2
+      b8         3703     1.00  -12 to 12         2         2
+      b9         5443     1.00  -12 to 12        -4        -4
+      b10        8000     1.00  -12 to 12         2         2
+
+        Hz  target  tolerance  ceiling  old gain  old error  new gain  new error
+       250   21.66          -    60.00     21.46      -0.20     21.66       0.00
+       281   21.53          -    60.00     21.31      -0.22     21.53       0.00
+       315   21.39          -    60.00     21.10      -0.29     21.39       0.00
+       354   21.37          -    60.00     21.02      -0.35     21.37       0.00
+       397   21.57          -    60.00     21.14      -0.43     21.57       0.00
+       445   21.89          -    60.00     21.41      -0.48     21.89       0.00
+       500   22.14       0.05    60.00     21.67      -0.47     22.14       0.00  old misses
+       561   22.13       0.05    60.00     21.75      -0.38     22.13       0.00  old misses
+       630   21.72       0.05    60.00     21.55      -0.17     21.72       0.00  old misses
+       707   21.20       0.05    60.00     21.23      +0.03     21.20       0.00
+       794   20.70       0.05    60.00     20.88      +0.18     20.70       0.00  old misses
+       891   20.43       0.05    60.00     20.65      +0.22     20.43       0.00  old misses
+      1000   20.30       0.05    60.00     20.47      +0.17     20.30       0.00  old misses
+      1122   20.23       0.05    60.00     20.28      +0.05     20.23       0.00
+      1260   20.13       0.05    60.00     20.04      -0.09     20.13       0.00  old misses
+      1414   19.92       0.05    60.00     19.72      -0.20     19.92       0.00  old misses
+      1587   19.62       0.05    60.00     19.39      -0.23     19.62       0.00  old misses
+      1782   19.29       0.05    60.00     19.14      -0.15     19.29       0.00  old misses
+      2000   18.96       0.05    60.00     19.01      +0.05     18.96       0.00
+      2245   18.71       0.05    60.00     18.96      +0.25     18.71       0.00  old misses
+      2520   18.62       0.05    60.00     19.03      +0.41     18.62       0.00  old misses
+      2828   18.70       0.05    60.00     19.19      +0.49     18.70       0.00  old misses
+      3175   18.80       0.05    60.00     19.29      +0.49     18.80       0.00  old misses
+      3564   18.81       0.05    60.00     19.22      +0.41     18.81       0.00  old misses
+      4000   18.62       0.05    60.00     18.97      +0.35     18.62       0.00  old misses
+      4490   18.29          -    60.00     18.57      +0.28     18.29       0.00
+      5040   18.09          -    60.00     18.30      +0.21     18.09       0.00
+      5657   18.12          -    60.00     18.29      +0.17     18.12       0.00
+      6350   18.57          -    60.00     18.70      +0.13     18.57       0.00
+      7127   19.17          -    60.00     19.28      +0.11     19.17       0.00
+      8000   19.74          -    60.00     19.81      +0.07     19.74       0.00
+
+      Old worst error: 0.49 dB (not valid: it misses a tolerance)
+      New worst error: 0.00 dB (the least possible for these tolerances)
+      Tolerances: met
+
+      """,
+  })
+}
+
+test "tolerances don't cost a wide device the exact setting that it gets without them"
+    with scenarios {
+  curve = """
+    hz,base_db,target_db,ceiling_db,tolerance_db
+    250,20.00,16.50,60.00,
+    315,20.00,16.16,60.00,
+    397,20.00,16.08,60.00,
+    500,20.00,16.21,60.00,0.10
+    630,20.00,16.46,60.00,0.10
+    794,20.00,16.84,60.00,0.10
+    1000,20.00,17.31,60.00,0.10
+    1260,20.00,17.71,60.00,0.10
+    1587,20.00,17.72,60.00,0.10
+    2000,20.00,17.11,60.00,0.10
+    2520,20.00,16.36,60.00,0.10
+    3175,20.00,16.26,60.00,0.10
+    4000,20.00,16.98,60.00,0.10
+    5040,20.00,18.24,60.00,
+    6350,20.00,19.54,60.00,
+    8000,20.00,20.47,60.00,
+    """
+
+  expect_run(ten_bands("2"), curve, CommandResult {
+    stdout: """
+      band  center Hz  dB/step      range  old step  new step
+      b1          250     1.00  -12 to 12        -2        -2
+      b2          367     1.00  -12 to 12        -1        -1
+      b3          540     1.00  -12 to 12        -2        -1
+      b4          794     1.00  -12 to 12        -1        -1
+      b5         1167     1.00  -12 to 12         1        -1
+      b6         1714     1.00  -12 to 12         1         3
+      b7         2520     1.00  -12 to 12        -3        -4
+      b8         3703     1.00  -12 to 12        -3        -2
+      b9         5443     1.00  -12 to 12         1         0
+      b10        8000     1.00  -12 to 12         2         2
+
+        Hz  target  tolerance  ceiling  old gain  old error  new gain  new error
+       250   16.50          -    60.00     16.17      -0.33     16.50       0.00
+       315   16.16          -    60.00     15.72      -0.44     16.16       0.00
+       397   16.08          -    60.00     15.53      -0.55     16.08       0.00
+       500   16.21       0.10    60.00     15.68      -0.53     16.21       0.00  old misses
+       630   16.46       0.10    60.00     16.16      -0.30     16.46       0.00  old misses
+       794   16.84       0.10    60.00     16.92      +0.08     16.84       0.00
+      1000   17.31       0.10    60.00     17.65      +0.34     17.31       0.00  old misses
+      1260   17.71       0.10    60.00     17.96      +0.25     17.71       0.00  old misses
+      1587   17.72       0.10    60.00     17.70      -0.02     17.72       0.00
+      2000   17.11       0.10    60.00     16.94      -0.17     17.11       0.00  old misses
+      2520   16.36       0.10    60.00     16.23      -0.13     16.36       0.00  old misses
+      3175   16.26       0.10    60.00     16.23      -0.03     16.26       0.00
+      4000   16.98       0.10    60.00     17.11      +0.13     16.98       0.00  old misses
+      5040   18.24          -    60.00     18.60      +0.36     18.24       0.00
+      6350   19.54          -    60.00     20.02      +0.48     19.54       0.00
+      8000   20.47          -    60.00     20.92      +0.45     20.47       0.00
+
+      Old worst error: 0.55 dB (not valid: it misses a tolerance)
+      New worst error: 0.00 dB (the least possible for these tolerances)
+      Tolerances: met
+
+      """,
+  })
+}
