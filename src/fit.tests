@@ -1,8 +1,8 @@
 import ./device { Band, Curve }
 import ./gains { FallingGain }
 import ./helpers {
-  OddModule, RoundingModule, Sketch, band_at, every_setting, pitch_at, plain_best_score,
-  plain_score, safe_settings, wide_device,
+  OddModule, RoundingModule, Sketch, band_at, crowded_device, every_setting, pitch_at,
+  plain_best_score, plain_score, safe_settings, wide_device,
 }
 
 const plenty = 1_000_000
@@ -252,5 +252,46 @@ test "a device at the ends of what the files allow is fitted or refused" (
     fitted = fit(device, 50)
     expect plain_score(device, fitted.joint.steps) is not none
     expect fitted.verdict != :bands_do_not_add
+  }
+}
+
+// Fits the device with its tolerances and with them blank, and judges both settings by them.
+fn does_as_well_as_blank(device: Device, effort: Effort) -> Bool {
+  blank_curve = device.curve.map(pitch => Pitch { ..pitch, tolerance_db: none })
+  blank = fit(Device { ..device, curve: blank_curve }, effort) catch NoSafeSetting { .. } {
+    return true
+  }
+
+  to_match = plain_score(device, blank.joint.steps) else panic("it whistles")
+  score = plain_score(device, fit(device, effort).joint.steps) else panic("it whistles")
+  (score.miss, score.worst) <= (to_match.miss, to_match.worst)
+}
+
+test "tolerances never make a setting worse, at any effort" (sketch: Sketch, seed: u64) {
+  for device in [sketch.device(), wide_device(seed), crowded_device(seed)] {
+    for effort in [1, 10, 100, 1000] { expect does_as_well_as_blank(device, effort) }
+  }
+}
+
+// "The least possible" takes it that the bands add, and nothing more is tried once it's reached.
+fn check_unsettled_fits(device: Device) {
+  for effort in [1, 10, 100, 1000] {
+    verdict = fit(device, effort).verdict catch NoSafeSetting { .. } { return }
+    if verdict != :best_possible { expect does_as_well_as_blank(device, effort) }
+  }
+}
+
+test "nor do they with a module that rounds its total" (sketch: Sketch, seed: u64)
+    with OldModule = RoundingModule {} {
+  for device in [sketch.device(), wide_device(seed), crowded_device(seed)] {
+    check_unsettled_fits(device)
+  }
+}
+
+test "nor with one whose bands are far from adding" (sketch: Sketch, resonance: Drift) {
+  device = sketch.device()
+  old_steps = device.bands.map(band => band.min_step)
+  with OldModule = OddModule { resonance: Decibels(resonance), old_steps } {
+    check_unsettled_fits(device)
   }
 }

@@ -117,6 +117,23 @@ pub fn wide_device(seed: u64) -> Device {
   sketched_device(bands, curve, rng.below(2) == 0)
 }
 
+// A device of 10 to 32 broad bands, which has too many settings to try. One of them meets every
+// target exactly, and the middle pitches have a tolerance of 0.05 to 0.5 dB.
+pub fn crowded_device(seed: u64) -> Device {
+  var rng = random.new(seed)
+  band_count = 10 + rng.below(23)
+  bands = List.filled_by(band_count, i => band_at(hz_above_500(48 * i / (band_count - 1)), -6, 6))
+  exact: List<Step> = List.filled_by(band_count, _ => rng.below(7) - 3)
+  tolerance = Decibels.units(5 + rng.below(46))
+  var curve = List.filled_by(17, at => pitch_at(hz_above_500(3 * at)))
+  for at, gain in OldModule.response(bands, exact, curve) {
+    curve[at].target_db = gain
+    if 4 <= at <= 12 { curve[at].tolerance_db = tolerance }
+  }
+
+  Device { bands, curve }
+}
+
 pub fn every_setting(bands: [Band]) -> List<List<Step>> {
   var settings: List<List<Step>> = [[]]
   for band in bands {
