@@ -23,6 +23,9 @@ tolerance. A pitch's *miss* is how far the size of its error passes its toleranc
    my worst miss is never larger.
 8. I'm only told "old setting kept" when every new step is the old one.
 9. No line of my files is swallowed by another row's cell: the file is refused instead.
+10. Adding tolerances never finds me a setting that's worse, by those tolerances, than the one found
+    without them at the same `--effort`: it has a smaller worst miss, or the same one and no larger a
+    worst error.
 
 ## Other rules
 - Of the safe settings, the search seeks the least worst miss, and then the least worst error over
@@ -35,6 +38,10 @@ tolerance. A pitch's *miss* is how far the size of its error passes its toleranc
 - The same files and options always give the same setting. A larger effort takes another path, so
   it sometimes ends with a larger worst miss or error, unless it gets as far as "the least possible".
 - With tolerances and up to eight bands, ruling out the other settings gets five times the `--effort`.
+- A run whose first search gets as far as "the least possible" worst error makes no search without
+  tolerances. So there rule 10 takes it that the bands add, as that verdict does.
+- If the searches from the old setting and from the one without tolerances tie on the worst miss and
+  the worst error, the first one's setting is taken.
 - `--keep-within` reads its number as the files' levels are read, by its value. So 0.500 and 5e-1
   both mean 0.5, and 0.125 is refused.
 - The ceiling holds only at the curve's rows, and with no margin.
@@ -47,7 +54,8 @@ tolerance. A pitch's *miss* is how far the size of its error passes its toleranc
   device.
 - If the C module shows that the search's proposal whistles or is worse than its start, the search
   runs once more, and aims inside the ceiling and the tolerances by 0.01 dB for each band. If that
-  fails too, the new setting is the old one, with every control turned down until it's safe.
+  fails too, it keeps its start. For the first search, that's the old setting, with every control
+  turned down until it's safe.
 - A target may be above its ceiling. The gap then counts as error.
 - Levels, and a control's gain at either end of its range, are from -200 to 200 dB, and tolerances
   from 0 to 200. Levels, tolerances and pitches have at most two decimal places, and widths three.

@@ -56,3 +56,7 @@ pub fn Device.targeted_pitches(self) -> List<Pitch> {
 }
 
 pub fn Device.has_tolerances(self) -> Bool { @curve.any(pitch => pitch.tolerance_db is not none) }
+
+pub fn Device.without_tolerances(self) -> Device {
+  Device { ..self, curve: @curve.map(pitch => Pitch { ..pitch, tolerance_db: none }) }
+}

@@ -91,12 +91,13 @@ fn adds_up(device: Device, gains: Gains, trial: Trial) -> Bool {
   errors == gains.errors(trial.steps)
 }
 
-// A safe setting to search from. `bands_add` covers every setting that was tried on the way to it.
-type Start { trial: Trial, bands_add: Bool }
+// A safe setting. `bands_add` covers every setting that was tried on the way to it, and the last
+// two fields say what the search ruled out by the table, as a proposal's do.
+type Found { trial: Trial, bands_add: Bool, has_least_miss: Bool = false, is_best: Bool = false }
 
 // Returns the old setting if it's safe. Otherwise it turns every control down, a step at a time,
 // which keeps the old curve's shape for the search. It gives up at the lowest setting.
-fn safe_start(device: Device, gains: Gains, by_band: Trial) -> Start {
+fn safe_start(device: Device, gains: Gains, by_band: Trial) -> Found {
   proved require gains.describes(device), by_band.response.size == device.curve.size
   spec old_added = matches_table(device, gains, by_band)
   claim if succeeds and result.bands_add { old_added and every_trial_added(device, gains) }
@@ -126,7 +127,7 @@ fn safe_start(device: Device, gains: Gains, by_band: Trial) -> Start {
     bands_add = bands_add and adds_up(device, gains, trial)
   }
 
-  Start { trial, bands_add }
+  Found { trial, bands_add }
 }
 
 fn can_replace(device: Device, start: Trial, tried: Trial) -> Bool {
@@ -135,15 +136,137 @@ fn can_replace(device: Device, start: Trial, tried: Trial) -> Bool {
       <= (start.worst_miss(device.curve), start.worst_error(device.curve))
 }
 
-// A module that rounds its total, and not each band's part, can differ from the table by a
-// hundredth of a dB for each band. So this aims that far inside the ceiling and the tolerances, or
-// keeps `start` if that fails too.
-fn search_with_margin(device: Device, gains: Gains, start: Trial, effort: Effort) -> Trial {
-  proved require gains.allows(start.steps)
+// `aim` allows the same settings as the device, and gets the same responses from a table.
+spec fn has_same_limits(device: Device, aim: Device) -> Bool {
+  aim.bands == device.bands
+    and aim.curve.size == device.curve.size
+    and every at, pitch in aim.curve {
+      pitch.base_db == device.curve[at].base_db and pitch.ceiling_db == device.curve[at].ceiling_db
+    }
+}
 
-  proposal = search.improve(gains.with_margin(gains.band_count()), start.steps, effort)
+// The setting is safe, and if the bands are said to add, they add for it.
+spec fn Found.is_sound(self, device: Device, gains: Gains) -> Bool {
+  within_ranges(device.bands, @trial.steps)
+    and under_ceiling(device.curve, @trial.response)
+    and if @bands_add { is_sum(device.curve, gains, @trial.steps, @trial.response) }
+}
+
+// If the bands are said to add, no safe setting for which they do is one that was ruled out.
+spec fn Found.has_true_verdicts(self, device: Device, gains: Gains) -> Bool {
+  if @bands_add {
+    (if @is_best { @has_least_miss })
+      and (every steps: List<Step>, response: List<Response>, miss: Int {
+        if @has_least_miss
+            and is_safe_sum(device, gains, steps, response)
+            and misses_by_at_most(device.curve, response, miss) {
+          misses_by_at_most(device.curve, @trial.response, miss)
+        }
+      })
+      and every steps: List<Step>, response: List<Response>, miss: Int, worst: Decibels {
+        if @is_best
+            and is_safe_sum(device, gains, steps, response)
+            and does_as_well_as(device.curve, response, miss, worst) {
+          does_as_well_as(device.curve, @trial.response, miss, worst)
+        }
+      }
+  }
+}
+
+// Has the C module check what the search proposes from `start`. Settings are judged by `aim`, which
+// is the device with its tolerances or without, and `gains` is the table of `aim`.
+fn search_from(device: Device, aim: Device, gains: Gains, start: Found, effort: Effort) -> Found {
+  proved require has_same_limits(device, aim), gains.describes(aim), start.is_sound(device, gains)
+  claim result.is_sound(device, gains) and result.has_true_verdicts(aim, gains)
+  claim can_replace(aim, start.trial, result.trial)
+  claim result.trial == start.trial or was_answered(device, result.trial)
+  claim if result.bands_add { start.bands_add and every_trial_added(device, gains) }
+  claim if start.bands_add and not result.bands_add { was_seen_not_to_add(device, gains) }
+
+  proposal = search.improve(gains, start.trial.steps, effort)
   tried = Trial.run(device, proposal.steps)
-  if can_replace(device, start, tried) { tried } else { start }
+  proof table_agrees(aim, gains)
+
+  // Naming the response that could show it keeps the proof short.
+  prove is_sum(device.curve, gains, tried.steps, tried.response)
+    or was_seen_not_to_add(device, gains)
+
+  // The proposal is no worse than its start by the table, and so by the C module if they both add.
+  spec start_miss = start.trial.worst_miss(aim.curve).units
+  spec start_worst = start.trial.worst_error(aim.curve)
+  prove if start.bands_add {
+    is_sum(aim.curve, gains, start.trial.steps, start.trial.response)
+      and gains.does_as_well_as(tried.steps, start_miss, start_worst.units)
+  }
+
+  if can_replace(aim, start.trial, tried) {
+    return Found {
+      trial: tried,
+      bands_add: start.bands_add and adds_up(aim, gains, tried),
+      has_least_miss: proposal.has_least_miss,
+      is_best: proposal.is_best,
+    }
+  }
+
+  // By the table, a proposal is always safe and no worse than its start, so the table was wrong.
+  prove if start.bands_add { not is_sum(aim.curve, gains, tried.steps, tried.response) }
+
+  // A module that rounds its total, and not each band's part, can differ from the table by a
+  // hundredth of a dB for each band. So this aims that far inside the ceiling and the tolerances,
+  // or keeps `start` if that fails too.
+  cautious = search.improve(gains.with_margin(gains.band_count()), start.trial.steps, effort)
+  retried = Trial.run(device, cautious.steps)
+  Found {
+    trial: if can_replace(aim, start.trial, retried) { retried } else { start.trial },
+    bands_add: false,
+  }
+}
+
+// The search will give up any amount elsewhere for a smaller miss, so its effort can run out far
+// from the best. Unless it got to the best, this searches again from the setting that's found with
+// no tolerances, and takes the better of the two.
+fn find_setting(device: Device, gains: Gains, start: Found, effort: Effort) -> Found {
+  proved require gains.describes(device), start.is_sound(device, gains)
+  claim result.is_sound(device, gains) and result.has_true_verdicts(device, gains)
+  claim can_replace(device, start.trial, result.trial)
+  claim result.trial == start.trial or was_answered(device, result.trial)
+  claim if result.bands_add { start.bands_add and every_trial_added(device, gains) }
+  claim if start.bands_add and not result.bands_add { was_seen_not_to_add(device, gains) }
+
+  // By the tolerances, it does as well as the setting of every search that it made.
+  claim every search_from(_, _, _, _, _) returned found {
+    found.trial.response.size == device.curve.size
+      and does_as_well_as(
+        device.curve,
+        result.trial.response,
+        found.trial.worst_miss(device.curve).units,
+        found.trial.worst_error(device.curve),
+      )
+  }
+
+  // Unless it's the best, one of those was the search that's made when the tolerances are blank.
+  claim if device.has_tolerances() and not (result.bands_add and result.is_best) {
+    any search_from(_, aim, _, from, spent) returned _ {
+      aim == device.without_tolerances() and from == start and spent == effort
+    }
+  }
+
+  direct = search_from(device, device, gains, start, effort)
+  if (direct.bands_add and direct.is_best) or not device.has_tolerances() { return direct }
+
+  blank =
+    search_from(device, device.without_tolerances(), gains.without_tolerances(), start, effort)
+  refined = search_from(device, device, gains, blank, effort)
+  Found {
+    trial: if can_replace(device, refined.trial, direct.trial) {
+      direct.trial
+    } else {
+      refined.trial
+    },
+    bands_add: direct.bands_add and refined.bands_add,
+    has_least_miss: direct.has_least_miss or refined.has_least_miss,
+    is_best: refined.is_best,
+  }
 }
 
 table verdict_on(bands_add: Bool, is_best: Bool) -> Verdict {
@@ -177,6 +300,16 @@ pub fn fit(device: Device, effort: Effort) -> Fit {
       if follows_target(device.curve, result.by_band.response, limit) {
         follows_target(device.curve, result.joint.response, limit)
       }
+    }
+  }
+
+  // It's the best of the searches with tolerances and without, at this effort.
+  claim if succeeds {
+    any find_setting(searched, _, _, spent) returned found {
+      searched == device
+        and spent == effort
+        and found.trial == result.joint
+        and (found.bands_add and found.is_best) == (result.verdict == :best_possible)
     }
   }
 
@@ -301,37 +434,11 @@ pub fn fit(device: Device, effort: Effort) -> Fit {
   // This goes first, since the lowest setting is only the quietest if no band's gain falls.
   gains = Gains.measure(device)
   by_band = Trial.run(device, OldModule.adjust(device.bands, device.targeted_pitches()))
-  Start { trial: start, bands_add: added_so_far } = safe_start(device, gains, by_band)
-  proposal = search.improve(gains, start.steps, effort)
-  tried = Trial.run(device, proposal.steps)
-  proof table_agrees(device, gains)
-
-  // Naming the responses that could show it keeps the proof short.
-  prove matches_table(device, gains, by_band) or was_seen_not_to_add(device, gains)
-  prove is_sum(device.curve, gains, start.steps, start.response)
-    or was_seen_not_to_add(device, gains)
-  prove is_sum(device.curve, gains, tried.steps, tried.response)
-    or was_seen_not_to_add(device, gains)
-
-  // The proposal is no worse than its start by the table, and so by the C module if they both add.
-  spec start_miss = start.worst_miss(device.curve).units
-  spec start_worst = start.worst_error(device.curve)
-  prove if is_sum(device.curve, gains, start.steps, start.response) {
-    gains.does_as_well_as(tried.steps, start_miss, start_worst.units)
+  found = find_setting(device, gains, safe_start(device, gains, by_band), effort)
+  Fit {
+    by_band,
+    joint: found.trial,
+    verdict: verdict_on(found.bands_add, found.is_best),
+    miss_verdict: verdict_on(found.bands_add, found.has_least_miss),
   }
-
-  if can_replace(device, start, tried) {
-    bands_add = added_so_far and adds_up(device, gains, tried)
-    return Fit {
-      by_band,
-      joint: tried,
-      verdict: verdict_on(bands_add, proposal.is_best),
-      miss_verdict: verdict_on(bands_add, proposal.has_least_miss),
-    }
-  }
-
-  // By the table, a proposal is always safe and no worse than its start, so the table was wrong.
-  prove was_seen_not_to_add(device, gains)
-  joint = search_with_margin(device, gains, start, effort)
-  Fit { by_band, joint, verdict: :bands_do_not_add, miss_verdict: :bands_do_not_add }
 }

@@ -295,3 +295,9 @@ test "nor with one whose bands are far from adding" (sketch: Sketch, resonance: 
     check_unsettled_fits(device)
   }
 }
+
+test "a setting with no error is called the least possible, whichever search found it" (seed: u64) {
+  device = crowded_device(seed)
+  fitted = fit(device, each(1, 1000, 10_000))
+  if fitted.joint.worst_error(device.curve) == 0 { expect fitted.verdict == :best_possible }
+}

@@ -232,6 +232,12 @@ pub fn Gains.with_margin(self, margin: Size) -> Gains {
   }
 }
 
+pub fn Gains.without_tolerances(self) -> Gains {
+  claim every steps: List<Step>, at: Int { result.total(steps, at) == @total(steps, at) }
+
+  Gains { ..self, tolerances: List.filled(@tolerances.size, none) }
+}
+
 pub fn Gains.band_count(self) -> Size { @bands.size }
 pub fn Gains.min_step(self, band: Size) -> Step { @bands[band].min_step }
 pub fn Gains.max_step(self, band: Size) -> Step { @bands[band].max_step }
