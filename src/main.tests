@@ -1136,3 +1136,45 @@ test "tolerances don't cost a wide device the exact setting that it gets without
       """,
   })
 }
+
+test "an instrument's numbers with exponents are read" with scenarios {
+  controls = """
+    name,center_hz,width_octaves,step_db,min_step,max_step
+    low,5.00E+02,2e0,1.00E+00,-1.20E+01,1.20E+01
+    high,2e3,1.500000e+00,5.00E-01,0.00E+00,200e-1
+    """
+
+  curve = """
+    hz,base_db,target_db,ceiling_db,tolerance_db
+    5.00E+02,1.40E+01,1e1,4.50E+01,
+    1e3,1.550000e+01,1.625E+01,45e0,1.50E+00
+    2.00E+03,0.00E+00,7.00E+00,3.80E+01,5.00E-01
+    4.00E+03,-2.50E+00,,3.60E+01,
+    """
+
+  expect_run(controls, curve, CommandResult {
+    stdout: """
+      band  center Hz  dB/step      range  old step  new step
+      low         500     1.00  -12 to 12        -5        -5
+      high       2000     0.50    0 to 20        15        16
+
+        Hz  target  tolerance  ceiling  old gain  old error  new gain  new error
+       500   10.00          -    45.00      9.64      -0.36      9.69      -0.31
+      1000   16.25       1.50    45.00     15.64      -0.61     15.83      -0.42
+      2000    7.00       0.50    38.00      6.79      -0.21      7.29      +0.29
+      4000       -          -    36.00     -0.04          -      0.15          -
+
+      Old worst error: 0.61 dB
+      New worst error: 0.42 dB (the least possible for these tolerances)
+      Tolerances: met
+
+      """,
+  })
+}
+
+test "a number with an exponent isn't rounded" with scenarios {
+  expect_run(one_band, curve_header + "1000,1.40E+01,15,3.0005E+01\n", CommandResult {
+    exit_code: 2,
+    stderr: "fitbands: curve: ceiling_db: must be a number with at most 2 decimal places, on line 2\n",
+  })
+}
