@@ -190,3 +190,64 @@ test "a stray quote that holds no line break is refused as what it is" {
   expect curve_problem(curve_header + "500,10,12,3\"0\n")
     .starts_with("an unquoted cell contains a quote, on line 2")
 }
+
+// A number of up to four decimal places, and a way to write it with an exponent.
+data Spelling {
+  digits: Int where -30_000 <= it <= 30_000,
+  places: Int where 0 <= it <= 4,
+  exponent: Int where -25 <= it <= 25,
+  exponent_width: Int where 1 <= it <= 5,
+  has_capital: Bool,
+  has_plus: Bool,
+  has_spare_zeros: Bool,
+}
+
+// Writes `digits` divided by ten to the power of `places`.
+fn with_places(digits: Int, places: Int) -> Text {
+  if places <= 0 { return "{digits}" + "0".repeat(-places) }
+  padded = digits.abs().zero_pad(places + 1)
+  point = padded.size - places
+  "{if digits < 0 { "-" } else { "" }}{padded[..point]}.{padded[point..]}"
+}
+
+fn Spelling.plain(self) -> Text { with_places(@digits, @places) }
+
+fn Spelling.with_exponent(self) -> Text {
+  spare = if @has_spare_zeros { 6 } else { 0 }
+  mantissa = with_places(@digits * Int(10).pow(spare), @places + @exponent + spare)
+  letter = if @has_capital { "E" } else { "e" }
+  sign = if @exponent < 0 { "-" } else if @has_plus { "+" } else { "" }
+  "{mantissa}{letter}{sign}{@exponent.abs().zero_pad(@exponent_width)}"
+}
+
+// What's read with this number in each column of each file in turn, or why the file is refused.
+fn readings(number: Str) -> List<Text> {
+  var all = List<Text>()
+  for column in 1..6 {
+    var cells: List<Text> = ["a", "500", "1", "0.01", "-20000", "20000"]
+    cells[column] = number
+    all.push("{read_bands(band_header + cells.join(","))}" catch e { e.message })
+  }
+
+  for column in 0..5 {
+    var cells: List<Text> = ["500", "10", "12", "30", "1"]
+    cells[column] = number
+    all.push("{read_curve(tolerance_header + cells.join(","))}" catch e { e.message })
+  }
+
+  all
+}
+
+test "a number means the same with an exponent as without, in every column" (number: Spelling) {
+  expect readings(number.with_exponent()) == readings(number.plain())
+}
+
+test "a level is read as its value, or refused if that's past a limit" (number: Spelling) {
+  text = curve_header + "500,{each(number.plain(), number.with_exponent())},12,30"
+  (hundredths, divisor) = (100 * number.digits, Int(10).pow(number.places))
+  if hundredths % divisor == 0 and (hundredths / divisor).abs() <= 20_000 {
+    expect read_curve(text)[0].base_db.units == hundredths / divisor
+  } else {
+    expect curve_problem(text).starts_with("base_db: must be ")
+  }
+}
