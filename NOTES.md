@@ -26,6 +26,7 @@ tolerance. A pitch's *miss* is how far the size of its error passes its toleranc
 10. Adding tolerances never finds me a setting that's worse, by those tolerances, than the one found
     without them at the same `--effort`: it has a smaller worst miss, or the same one and no larger a
     worst error.
+11. A number in my files means the same with an exponent as without.
 
 ## Other rules
 - Of the safe settings, the search seeks the least worst miss, and then the least worst error over
@@ -42,8 +43,10 @@ tolerance. A pitch's *miss* is how far the size of its error passes its toleranc
   tolerances. So there rule 10 takes it that the bands add, as that verdict does.
 - If the searches from the old setting and from the one without tolerances tie on the worst miss and
   the worst error, the first one's setting is taken.
-- `--keep-within` reads its number as the files' levels are read, by its value. So 0.500 and 5e-1
-  both mean 0.5, and 0.125 is refused.
+- `--keep-within` reads its number by its value, with an exponent of up to three digits. So 0.500 and
+  5e-1 both mean 0.5, and 0.125 is refused.
+- Every number in the files is read by its value, and the limits go by that. So `1.20E+01`, `12.0` and
+  `12.` are each a whole step, and `0e999999999` is 0. A band's name is kept as it's written.
 - The ceiling holds only at the curve's rows, and with no margin.
 - A row without a target only guards its ceiling. The old module makes its setting without it.
 - If the new setting misses a tolerance, the whole report is printed and the exit code is 5, unless

@@ -1,6 +1,7 @@
 // Reads the two CSV files that describe a device.
 import csv
 import ./device { Band, Bands, Curve, Pitch }
+import ./numbers
 
 pub data BadInput { message: Text }
 
@@ -25,10 +26,34 @@ fn refuse_line_breaks(text: Str) {
   }
 }
 
+fn read_headings(text: Str) -> List<Text> {
+  var rows = csv.reader(text, ',')
+  if rows.next() { rows.row.map(heading => "{heading.trim_chars(padding)}") } else { [] }
+}
+
+// `csv.decode` refuses most exponents, so this writes each number without one. A band's name stays
+// as it is, even if it looks like a number, and so do the lines' numbers.
+fn with_plain_numbers(text: Str) -> Text {
+  headings = read_headings(text)
+  var rows = csv.reader(text, ','), changes = List<csv.Change>()
+  _ = rows.next()
+  while rows.next() {
+    for column, cell in rows.row {
+      if headings.get(column) != "name" and numbers.plain(cell.trim_chars(padding)) is some(plain) {
+        changes.push(:set(rows.row_number, column, plain))
+      }
+    }
+  }
+
+  csv.with_changes(text, csv.Writer.for_programs(','), changes) catch csv.MissingRow(_) {
+    panic("each of those rows was just read")
+  }
+}
+
 fn read_rows<T: csv.Csv + Owned>(text: Str, optional_columns: [Str] = []) -> List<T> {
   refuse_line_breaks(text)
   options = csv.RecordOptions { allow_missing: optional_columns, trim_cells: true }
-  csv.decode<T>(text, ',', options) catch e { fail BadInput { message: "{e}" } }
+  csv.decode<T>(with_plain_numbers(text), ',', options) catch e { fail BadInput { message: "{e}" } }
 }
 
 // Returns the bands from low to high, whatever their order in the file.
@@ -40,8 +65,7 @@ pub fn read_bands(text: Str) -> Bands {
 
 // The column is optional, so a slip in its heading would otherwise turn every tolerance off.
 fn refuse_mistyped_tolerance(text: Str) {
-  names = csv.named_reader(text, ',').names catch e { fail BadInput { message: "{e}" } }
-  headings = names.map(name => name.trim_chars(padding))
+  headings = read_headings(text) catch e { fail BadInput { message: "{e}" } }
   if headings.has("tolerance_db") { return }
   if headings.first_where(heading => heading.lower_ascii().contains("tol")) is some(mistyped) {
     fail BadInput { message: "{mistyped}: a column of tolerances must be named tolerance_db" }

@@ -251,3 +251,29 @@ test "a level is read as its value, or refused if that's past a limit" (number: 
     expect curve_problem(text).starts_with("base_db: must be ")
   }
 }
+
+test "the limits on a number with an exponent go by its value" {
+  expect curve_problem(curve_header + "500,1.4001E+01,12,30")
+    == "base_db: must be a number with at most 2 decimal places, on line 2"
+  expect bands_problem("a,500,1,1,0,1.25E+01") == "max_step: must be a whole number, on line 2"
+  expect readings(each("1e999999999", "-1e999999999", "1e-999999999"))
+    .all(reading => reading.contains(": must be a "))
+}
+
+test "the highest pitch that can be written out may have an exponent too" {
+  expect readings("9.223372036854775807e16") == readings("92233720368547758.07")
+  expect curve_problem(curve_header + "9.223372036854775807e16,0,0,0") == "accepted"
+}
+
+test "a band's name that looks like a number is kept" {
+  name = each("1e3", "007", "2.50")
+  header = "center_hz, name ,width_octaves,step_db,min_step,max_step\n"
+  expect read_bands("{header}1e3,{name},1,1,0,1")[0].name == name
+}
+
+test "a number with an exponent may be quoted or padded, and blank lines still count" {
+  text = "\u{feff}\r\n{curve_header}\r\n\"5e2\", 1e1\t,1.2e1,3e1\r\n\r\n,,,\r\n"
+  expect read_curve(text) == [Pitch { hz: 500, base_db: 10, target_db: 12, ceiling_db: 30 }]
+  expect curve_problem(text + "1e3,0,0,2.01e2")
+    == "ceiling_db: must be from -200 to 200 dB, on line 7"
+}
