@@ -1178,3 +1178,29 @@ test "a number with an exponent isn't rounded" with scenarios {
     stderr: "fitbands: curve: ceiling_db: must be a number with at most 2 decimal places, on line 2\n",
   })
 }
+
+test "the help is printed whole" with scenarios {
+  with_curve("", () => {
+    expect run_command(each("--help", "-h")) == CommandResult {
+      stdout: """
+        usage: fitbands [options] BANDS CURVE
+        Sets a hearing aid's overlapping bands to follow a target curve.
+          BANDS             CSV with name, center_hz, width_octaves, step_db, min_step and max_step
+          CURVE             CSV with hz, base_db, target_db, ceiling_db and maybe tolerance_db
+          --effort N        how long to search, in groups of settings examined (200000 by default)
+          --keep-within DB  keep a safe old setting if the search gains at most DB, from 0 to 200
+          -h, --help
+
+        """,
+    }
+  })
+}
+
+test "lost help is reported, like a lost report" with scenarios {
+  with_curve("", () => {
+    process = start_command(each("--help", "-h"))
+    process.close_output()
+    expect process.wait_for_exit(1m) == 3
+    expect process.stderr().starts_with("fitbands: the output is incomplete: ")
+  })
+}
