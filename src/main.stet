@@ -11,9 +11,13 @@ import ./report
 import ./search { Effort }
 import ./trial { misses_by_at_most, under_ceiling, within_ranges }
 
-// All that's printed, but for --help, is one report of a fit that passed its checks.
+// Everything is printed by io.write_stdout, which says if it fails. cli only prints if it's left to
+// give the help.
 claim never uses Stdout except [io.write_stdout, cli.read, cli.report]
+claim before cli.read(_, _, _, _, prints_help) { not prints_help }
+claim before cli.report(stop) { stop.reason != :help }
 
+// All that's printed, but for --help, is one report of a fit that passed its checks.
 claim before io.write_stdout(output) {
   io.write_stdout never called
     and any keep.choose(device, _, _) returned fitted { output == report.render(device, fitted) }
@@ -138,6 +142,9 @@ fn run(options: Options) -> Bool {
 }
 
 fn main() -> u8 {
+  // The exit code is 3 just when output was lost.
+  claim (result == 3) == (io.write_stdout failed _)
+
   // Once a setting is chosen, the exit code is 0 or 5 just when its report was written, and 0 just
   // when it also meets every tolerance.
   claim every keep.choose(device, _, _) returned fitted {
