@@ -51,6 +51,8 @@ tolerance. A pitch's *miss* is how far the size of its error passes its toleranc
 - A row without a target only guards its ceiling. The old module makes its setting without it.
 - If the new setting misses a tolerance, the whole report is printed and the exit code is 5, unless
   output was lost.
+- Help that can't be written is lost output too, with exit code 3, whether the disk is full or the
+  reader has gone.
 - A response is worked out to a hundredth of a dB, with each band's part rounded to the nearest.
 - If any response shows that the C module's bands don't add, even by rounding, both verdicts are
   "maybe not the least". A gain that falls as a control is turned up, even by 0.01 dB, refuses the

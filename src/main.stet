@@ -20,7 +20,8 @@ claim before cli.report(stop) { stop.reason != :help }
 // All that's printed, but for --help, is one report of a fit that passed its checks.
 claim before io.write_stdout(output) {
   io.write_stdout never called
-    and any keep.choose(device, _, _) returned fitted { output == report.render(device, fitted) }
+    and (cli.read<Options> failed cli.Error { reason: :help, .. }
+      or any keep.choose(device, _, _) returned fitted { output == report.render(device, fitted) })
 }
 
 claim before keep.choose(device, found, _) {
@@ -88,6 +89,16 @@ fn fit_device(device: Device, effort: Effort) -> Fit {
   }
 }
 
+fn print(output: Str) {
+  io.write_stdout(output) catch e {
+    fail Failure { cause: :lost_output, message: "the output is incomplete: {e}" }
+  }
+}
+
+fn report_failure(failure: Failure) -> u8 {
+  io.report(failure.cause.exit_code, "fitbands: {system.unquoted_line(failure.message)}")
+}
+
 // Returns whether the setting that it printed meets every tolerance.
 fn run(options: Options) -> Bool {
   // It succeeds just when the report is written, and has exit code 1 just when no setting is safe.
@@ -134,10 +145,7 @@ fn run(options: Options) -> Bool {
   }
 
   fitted = keep.choose(device, fit_device(device, options.effort), options.keep_within)
-  io.write_stdout(report.render(device, fitted)) catch e {
-    fail Failure { cause: :lost_output, message: "the output is incomplete: {e}" }
-  }
-
+  print(report.render(device, fitted))
   fitted.chosen().worst_miss(device.curve) == 0
 }
 
@@ -155,10 +163,15 @@ fn main() -> u8 {
     }
   }
 
-  options = cli.read<Options>("fitbands") catch e { return cli.report(e) }
-  meets_tolerances = run(options) catch failure {
-    return io.report(failure.cause.exit_code, "fitbands: {system.unquoted_line(failure.message)}")
+  options = cli.read<Options>("fitbands", prints_help: false) catch stop {
+    if stop.reason != :help { return cli.report(stop) }
+    print(stop.help.map(line => "{line.unquoted()}\n").join("")) catch failure {
+      return report_failure(failure)
+    }
+
+    return 0
   }
 
+  meets_tolerances = run(options) catch failure { return report_failure(failure) }
   if meets_tolerances { 0 } else { missed_exit_code }
 }
