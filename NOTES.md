@@ -1,9 +1,7 @@
 # Notes
 
 ## Open questions
-- Should the report say more when `--keep-within` passes over an old setting that whistles or is out
-  of range? The option's ticket makes no exception for one, but rules 1 and 2 forbid keeping it. So
-  the report is the same as without the option, and only its "not valid" says why.
+None.
 
 ## Rules that must always hold
 A setting is *safe* if it's in range and under the ceiling, and *valid* if it also meets every
@@ -45,6 +43,7 @@ tolerance. A pitch's *miss* is how far the size of its error passes its toleranc
   the worst error, the first one's setting is taken.
 - `--keep-within` reads its number by its value, with an exponent of up to three digits. So 0.500 and
   5e-1 both mean 0.5, and 0.125 is refused.
+- When `--keep-within` passes over an old setting that isn't safe, only its "not valid" says why.
 - Every number in the files is read by its value, and the limits go by that. So `1.20E+01`, `12.0` and
   `12.` are each a whole step, and `0e999999999` is 0. A band's name is kept as it's written.
 - The ceiling holds only at the curve's rows, and with no margin.
