@@ -1,7 +1,10 @@
 # Notes
 
 ## Open questions
-None.
+- If the real C module's bands don't quite add, should rule 10 cost the settled runs their speed? A run
+  whose first search reaches "the least possible" worst error has to keep its answer and its speed, so
+  it makes no search without tolerances. There rule 10 takes it that the bands add, as that verdict
+  does. The stand-in's do.
 
 ## Rules that must always hold
 A setting is *safe* if it's in range and under the ceiling, and *valid* if it also meets every
@@ -37,8 +40,6 @@ tolerance. A pitch's *miss* is how far the size of its error passes its toleranc
 - The same files and options always give the same setting. A larger effort takes another path, so
   it sometimes ends with a larger worst miss or error, unless it gets as far as "the least possible".
 - With tolerances and up to eight bands, ruling out the other settings gets five times the `--effort`.
-- A run whose first search gets as far as "the least possible" worst error makes no search without
-  tolerances. So there rule 10 takes it that the bands add, as that verdict does.
 - If the searches from the old setting and from the one without tolerances tie on the worst miss and
   the worst error, the first one's setting is taken.
 - `--keep-within` reads its number by its value, with an exponent of up to three digits. So 0.500 and
