@@ -1,10 +1,10 @@
 // These tests run the real main, and the real C code, on a simulated machine.
-import server/scenarios { CommandResult, run_command, start_command, write_file }
+import server/scenarios { CommandResult, run_command, start_command }
 import ./device { Decibels, Hertz, Step }
 import ./helpers { OddModule, PlainScore, Sketch, plain_best_score, plain_score }
 import ./old_module { OldModule }
 
-const bands = """
+const two_bands = """
   name,center_hz,width_octaves,step_db,min_step,max_step
   high,1000,2,1,-12,12
   low,500,2,1,-12,12
@@ -13,72 +13,78 @@ const bands = """
 const curve_header = "hz,base_db,target_db,ceiling_db\n"
 const tolerance_header = "hz,base_db,target_db,ceiling_db,tolerance_db\n"
 
-fn with_curve(rows: Str, scene: fn()) {
-  scenarios.run(main, autostart: false, files: [("bands", bands)], () => {
-    write_file("curve", curve_header + rows)
-    scene()
-  })
+// Plays the scene on a machine that has the files "bands" and "curve". Every run starts here.
+fn with_files(bands: Str, curve: Str, scene: fn()) {
+  scenarios.run(main, autostart: false, files: [("bands", bands), ("curve", curve)], scene)
+}
+
+// Runs the command once on those two files.
+fn run_on(bands: Str, curve: Str, options: Str = "") -> CommandResult {
+  var ended: CommandResult? = none
+  with_files(bands, curve, () => { ended = run_command("{options} bands curve") })
+  ended else panic("the scene was played")
 }
 
 test "both settings and their errors are printed" with scenarios {
-  with_curve("500,10,16,30\n1000,10,10,30\n", () => {
-    expect run_command("bands curve") == CommandResult {
-      stdout: """
-        band  center Hz  dB/step      range  old step  new step
-        low         500     1.00  -12 to 12         7         8
-        high       1000     1.00  -12 to 12        -3        -4
+  expect run_on(two_bands, curve_header + "500,10,16,30\n1000,10,10,30\n") == CommandResult {
+    stdout: """
+      band  center Hz  dB/step      range  old step  new step
+      low         500     1.00  -12 to 12         7         8
+      high       1000     1.00  -12 to 12        -3        -4
 
-          Hz  target  ceiling  old gain  old error  new gain  new error
-         500   16.00    30.00     15.50      -0.50     16.00       0.00
-        1000   10.00    30.00     10.50      +0.50     10.00       0.00
+        Hz  target  ceiling  old gain  old error  new gain  new error
+       500   16.00    30.00     15.50      -0.50     16.00       0.00
+      1000   10.00    30.00     10.50      +0.50     10.00       0.00
 
-        Old worst error: 0.50 dB
-        New worst error: 0.00 dB (the least possible)
+      Old worst error: 0.50 dB
+      New worst error: 0.00 dB (the least possible)
 
-        """,
-    }
-  })
+      """,
+  }
 }
 
 test "an old setting that whistles is marked" with scenarios {
-  with_curve("500,10,16,14\n1000,10,10,30\n", () => {
-    expect run_command("bands curve") == CommandResult {
-      stdout: """
-        band  center Hz  dB/step      range  old step  new step
-        low         500     1.00  -12 to 12         7         5
-        high       1000     1.00  -12 to 12        -3        -2
+  expect run_on(two_bands, curve_header + "500,10,16,14\n1000,10,10,30\n") == CommandResult {
+    stdout: """
+      band  center Hz  dB/step      range  old step  new step
+      low         500     1.00  -12 to 12         7         5
+      high       1000     1.00  -12 to 12        -3        -2
 
-          Hz  target  ceiling  old gain  old error  new gain  new error
-         500   16.00    14.00     15.50      -0.50     14.00      -2.00  old whistles
-        1000   10.00    30.00     10.50      +0.50     10.50      +0.50
+        Hz  target  ceiling  old gain  old error  new gain  new error
+       500   16.00    14.00     15.50      -0.50     14.00      -2.00  old whistles
+      1000   10.00    30.00     10.50      +0.50     10.50      +0.50
 
-        Old worst error: 0.50 dB (not valid: it passes the ceiling)
-        New worst error: 2.00 dB (the least possible)
+      Old worst error: 0.50 dB (not valid: it passes the ceiling)
+      New worst error: 2.00 dB (the least possible)
 
-        """,
-    }
-  })
+      """,
+  }
 }
 
 fn cell(level: Decibels?) -> Text {
   if level is some(known) { "{known}" } else { "" }
 }
 
-// Writes the bands from high to low, and the pitches as they come. The command has to sort both.
-fn write_device(device: Device) {
-  var band_rows = "name,center_hz,width_octaves,step_db,min_step,max_step\n", curve_rows = ""
+// The bands go from high to low, so the command has to sort them.
+fn bands_file(device: Device) -> Text {
+  var text: Text = "name,center_hz,width_octaves,step_db,min_step,max_step\n"
   for band in device.bands.sorted_by(band => -band.center_hz) {
-    band_rows.add("{band.name},{band.center_hz},{band.width_octaves},{band.step_db},")
-    band_rows.add("{band.min_step},{band.max_step}\n")
+    text.add("{band.name},{band.center_hz},{band.width_octaves},{band.step_db},")
+    text.add("{band.min_step},{band.max_step}\n")
   }
 
+  text
+}
+
+// The pitches go as they come, so the command has to sort them too.
+fn curve_file(device: Device) -> Text {
+  var text: Text = tolerance_header
   for pitch in device.curve {
-    curve_rows.add("{pitch.hz},{pitch.base_db},{cell(pitch.target_db)},{pitch.ceiling_db},")
-    curve_rows.add("{cell(pitch.tolerance_db)}\n")
+    text.add("{pitch.hz},{pitch.base_db},{cell(pitch.target_db)},{pitch.ceiling_db},")
+    text.add("{cell(pitch.tolerance_db)}\n")
   }
 
-  write_file("bands", band_rows)
-  write_file("curve", tolerance_header + curve_rows)
+  text
 }
 
 // The words of each line of a table, below its headings.
@@ -177,8 +183,7 @@ fn is_past(error: Decibels?, tolerance: Decibels?) -> Bool {
 test "any small device's report reads back as the C module's answers" (sketch: Sketch)
     with scenarios {
   device = sketch.device()
-  scenarios.run(main, autostart: false, () => {
-    write_device(device)
+  with_files(bands_file(device), curve_file(device), () => {
     ended = run_command("bands curve")
     if plain_best_score(device) is some(best) {
       expect ended.exit_code == (if best.miss == 0 { 0 } else { 5 }) and ended.stderr == ""
@@ -202,8 +207,7 @@ test "any small device's old setting is kept just when it's safe and near enough
     allowances += [kept.worst - found.worst, kept.worst - found.worst - 0.01]
   }
 
-  scenarios.run(main, autostart: false, () => {
-    write_device(device)
+  with_files(bands_file(device), curve_file(device), () => {
     usual = run_command("bands curve")
     for allowance in allowances {
       ended = run_command("--keep-within {allowance} bands curve")
@@ -221,7 +225,7 @@ test "any small device's old setting is kept just when it's safe and near enough
 
 // Both bands reach this one pitch, so they can be traded against each other in many ways.
 test "a search that ran out of effort says so" with scenarios {
-  with_curve("650,10,13.33,30\n", () => {
+  with_files(two_bands, curve_header + "650,10,13.33,30\n", () => {
     expect run_command("--effort 1 bands curve").stdout
       .ends_with(" dB (the least found: a larger --effort may find less)\n")
     expect run_command("bands curve").stdout.ends_with(" dB (the least possible)\n")
@@ -229,17 +233,15 @@ test "a search that ran out of effort says so" with scenarios {
 }
 
 test "no setting is printed if they all whistle" with scenarios {
-  with_curve("500,10,16,30\n1000,50,10,31.99\n", () => {
-    expect run_command("bands curve") == CommandResult {
-      exit_code: 1,
-      stderr: "fitbands: no setting stays under the ceiling of 31.99 dB at 1000 Hz: "
-        + "the lowest gives 32.00 dB\n",
-    }
-  })
+  expect run_on(two_bands, curve_header + "500,10,16,30\n1000,50,10,31.99\n") == CommandResult {
+    exit_code: 1,
+    stderr: "fitbands: no setting stays under the ceiling of 31.99 dB at 1000 Hz: "
+      + "the lowest gives 32.00 dB\n",
+  }
 }
 
 test "bad input is reported with its file" with scenarios {
-  with_curve("500,10,16,30\n0,10,10,30\n", () => {
+  with_files(two_bands, curve_header + "500,10,16,30\n0,10,10,30\n", () => {
     expect run_command("bands curve")
       == CommandResult { exit_code: 2, stderr: "fitbands: curve: hz: must be above 0, on line 3\n" }
     expect run_command("x curve")
@@ -250,7 +252,7 @@ test "bad input is reported with its file" with scenarios {
 }
 
 test "lost output is reported" with scenarios {
-  with_curve("500,10,16,30\n", () => {
+  with_files(two_bands, curve_header + "500,10,16,30\n", () => {
     process = start_command("bands curve")
     process.close_output()
     expect process.wait_for_exit(1m) == 3
@@ -259,75 +261,61 @@ test "lost output is reported" with scenarios {
 
 test "a band that works backward is reported"
     with scenarios, OldModule = OddModule { step_db: -1 } {
-  with_curve("500,10,16,30\n", () => {
-    expect run_command("bands curve") == CommandResult {
-      exit_code: 4,
-      stderr: "fitbands: can't search, as the C module's gain falls when band low is turned up\n",
-    }
-  })
+  expect run_on(two_bands, curve_header + "500,10,16,30\n") == CommandResult {
+    exit_code: 4,
+    stderr: "fitbands: can't search, as the C module's gain falls when band low is turned up\n",
+  }
 }
 
 // [-12, 0] would be safe.
 test "it doesn't say that every setting whistles if the bands don't add"
     with scenarios, OldModule = OddModule { resonance: 30 } {
-  with_curve("500,10,0,5\n", () => {
-    expect run_command("bands curve") == CommandResult {
-      exit_code: 4,
-      stderr: "fitbands: can't search, as the C module's bands don't add up and the lowest setting "
-        + "gives 16.00 dB at 500 Hz, over the ceiling of 5.00 dB\n",
-    }
-  })
+  expect run_on(two_bands, curve_header + "500,10,0,5\n") == CommandResult {
+    exit_code: 4,
+    stderr: "fitbands: can't search, as the C module's bands don't add up and the lowest setting "
+      + "gives 16.00 dB at 500 Hz, over the ceiling of 5.00 dB\n",
+  }
 }
 
 // The search proposes [12, 2], which really gives 27 dB and whistles.
 test "a proposal that's turned down isn't printed"
     with scenarios, OldModule = OddModule { resonance: 3, old_steps: [5, 0] } {
-  with_curve("500,10,24,25\n", () => {
-    expect run_command("bands curve") == CommandResult {
-      stdout: """
-        band  center Hz  dB/step      range  old step  new step
-        low         500     1.00  -12 to 12         5         5
-        high       1000     1.00  -12 to 12         0         0
+  expect run_on(two_bands, curve_header + "500,10,24,25\n") == CommandResult {
+    stdout: """
+      band  center Hz  dB/step      range  old step  new step
+      low         500     1.00  -12 to 12         5         5
+      high       1000     1.00  -12 to 12         0         0
 
-         Hz  target  ceiling  old gain  old error  new gain  new error
-        500   24.00    25.00     15.00      -9.00     15.00      -9.00
+       Hz  target  ceiling  old gain  old error  new gain  new error
+      500   24.00    25.00     15.00      -9.00     15.00      -9.00
 
-        Old worst error: 9.00 dB
-        New worst error: 9.00 dB (maybe not the least: the C module's bands don't add up as the search expects)
+      Old worst error: 9.00 dB
+      New worst error: 9.00 dB (maybe not the least: the C module's bands don't add up as the search expects)
 
-        """,
-    }
-  })
+      """,
+  }
 }
 
 test "an old step that's out of range is marked"
     with scenarios, OldModule = OddModule { old_steps: [13, 12] } {
-  with_curve("500,10,35,40\n", () => {
-    expect run_command("bands curve") == CommandResult {
-      stdout: """
-        band  center Hz  dB/step      range  old step  new step
-        low         500     1.00  -12 to 12        13        12
-        high       1000     1.00  -12 to 12        12        12
+  expect run_on(two_bands, curve_header + "500,10,35,40\n") == CommandResult {
+    stdout: """
+      band  center Hz  dB/step      range  old step  new step
+      low         500     1.00  -12 to 12        13        12
+      high       1000     1.00  -12 to 12        12        12
 
-         Hz  target  ceiling  old gain  old error  new gain  new error
-        500   35.00    40.00     35.00       0.00     34.00      -1.00
+       Hz  target  ceiling  old gain  old error  new gain  new error
+      500   35.00    40.00     35.00       0.00     34.00      -1.00
 
-        Old worst error: 0.00 dB (not valid: a step is out of range)
-        New worst error: 1.00 dB (the least possible)
+      Old worst error: 0.00 dB (not valid: a step is out of range)
+      New worst error: 1.00 dB (the least possible)
 
-        """,
-    }
-  })
-}
-
-fn expect_run(controls: Str, curve: Str, expected: CommandResult) {
-  scenarios.run(main, autostart: false, files: [("bands", controls), ("curve", curve)], () => {
-    expect run_command("bands curve") == expected
-  })
+      """,
+  }
 }
 
 test "a row without a target has no error" with scenarios {
-  controls = """
+  bands = """
     name,center_hz,width_octaves,step_db,min_step,max_step
     a,1000,0.5,1.00,-12,12
     b,1400,0.3,1.00,-12,12
@@ -341,7 +329,7 @@ test "a row without a target has no error" with scenarios {
     2000,0.00,4.00,6.00
     """
 
-  expect_run(controls, curve, CommandResult {
+  expect run_on(bands, curve) == CommandResult {
     stdout: """
       band  center Hz  dB/step      range  old step  new step
       a          1000     1.00  -12 to 12         5         5
@@ -357,40 +345,37 @@ test "a row without a target has no error" with scenarios {
       New worst error: 0.05 dB (the least possible)
 
       """,
-  })
+  }
 }
 
 test "a curve with no target is refused" with scenarios {
-  expect_run(bands, curve_header + "500,10.00,,30.00\n1000,12.00,,30.00\n", CommandResult {
-    exit_code: 2,
-    stderr: "fitbands: curve: there are no measured pitches with a target\n",
-  })
+  expect run_on(two_bands, curve_header + "500,10.00,,30.00\n1000,12.00,,30.00\n")
+    == CommandResult {
+      exit_code: 2,
+      stderr: "fitbands: curve: there are no measured pitches with a target\n",
+    }
 }
 
 // No setting can meet both rows.
 test "a miss isn't called the least possible if the search ran out of effort" with scenarios {
   curve = tolerance_header + "650,10,13.33,30,0\n650,10,13.34,30,0\n"
-  scenarios.run(main, autostart: false, files: [("bands", bands), ("curve", curve)], () => {
-    ended = run_command("--effort 1 bands curve")
-    expect ended.exit_code == 5 and not ended.stdout.contains("the least possible")
-    expect ended.stdout.count(" dB (the least found: a larger --effort may find less)\n") == 2
-  })
+  ended = run_on(two_bands, curve, "--effort 1")
+  expect ended.exit_code == 5 and not ended.stdout.contains("the least possible")
+  expect ended.stdout.count(" dB (the least found: a larger --effort may find less)\n") == 2
 }
 
 test "nor if the bands don't add"
     with scenarios, OldModule = OddModule { resonance: 3, old_steps: [5, 0] } {
   curve = tolerance_header + "500,10,24,25,1\n"
-  scenarios.run(main, autostart: false, files: [("bands", bands), ("curve", curve)], () => {
-    ended = run_command("bands curve")
-    doubt = "(maybe not the least: the C module's bands don't add up as the search expects)\n"
-    expect ended.exit_code == 5
-    expect ended.stdout.ends_with("error: 9.00 dB {doubt}Tolerances: missed by 8.00 dB {doubt}")
-  })
+  ended = run_on(two_bands, curve)
+  doubt = "(maybe not the least: the C module's bands don't add up as the search expects)\n"
+  expect ended.exit_code == 5
+  expect ended.stdout.ends_with("error: 9.00 dB {doubt}Tolerances: missed by 8.00 dB {doubt}")
 }
 
 test "lost output counts for more than a miss" with scenarios {
   curve = tolerance_header + "500,10,60,70,1\n"
-  scenarios.run(main, autostart: false, files: [("bands", bands), ("curve", curve)], () => {
+  with_files(two_bands, curve, () => {
     expect run_command("bands curve").exit_code == 5
     process = start_command("bands curve")
     process.close_output()
@@ -424,7 +409,7 @@ test "a pitch that's out of reach doesn't take the others past their tolerances"
     8000,-11.00,23.00,38.00,
     """
 
-  expect_run(six_bands, curve, CommandResult {
+  expect run_on(six_bands, curve) == CommandResult {
     stdout: """
       band      center Hz  dB/step      range  old step  new step
       low             250     1.00  -12 to 12        -3        -2
@@ -452,7 +437,7 @@ test "a pitch that's out of reach doesn't take the others past their tolerances"
       Tolerances: met
 
       """,
-  })
+  }
 }
 
 const three_bands = """
@@ -472,7 +457,7 @@ test "an old setting that misses isn't valid, and its smaller error is given up"
     4000,14.00,17.00,30.00,
     """
 
-  expect_run(three_bands, curve, CommandResult {
+  expect run_on(three_bands, curve) == CommandResult {
     stdout: """
       band  center Hz  dB/step    range  old step  new step
       low         500     1.00  -8 to 8         1        -1
@@ -491,7 +476,7 @@ test "an old setting that misses isn't valid, and its smaller error is given up"
       Tolerances: met
 
       """,
-  })
+  }
 }
 
 test "a new setting that misses is printed, with exit code 5" with scenarios {
@@ -505,7 +490,7 @@ test "a new setting that misses is printed, with exit code 5" with scenarios {
     6000,12.00,,30.00,
     """
 
-  expect_run(three_bands, curve, CommandResult {
+  expect run_on(three_bands, curve) == CommandResult {
     exit_code: 5,
     stdout: """
       band  center Hz  dB/step    range  old step  new step
@@ -526,7 +511,7 @@ test "a new setting that misses is printed, with exit code 5" with scenarios {
       Tolerances: missed by 2.01 dB (the least possible)
 
       """,
-  })
+  }
 }
 
 test "a column of blank tolerances changes nothing" with scenarios {
@@ -539,7 +524,7 @@ test "a column of blank tolerances changes nothing" with scenarios {
     4000,14.00,17.00,30.00,
     """
 
-  expect_run(three_bands, curve, CommandResult {
+  expect run_on(three_bands, curve) == CommandResult {
     stdout: """
       band  center Hz  dB/step    range  old step  new step
       low         500     1.00  -8 to 8         1         1
@@ -557,7 +542,7 @@ test "a column of blank tolerances changes nothing" with scenarios {
       New worst error: 1.26 dB (the least possible)
 
       """,
-  })
+  }
 }
 
 test "a row without a target can leave no safe setting" with scenarios {
@@ -568,11 +553,11 @@ test "a row without a target can leave no safe setting" with scenarios {
     4000,30.00,,15.00,
     """
 
-  expect_run(three_bands, curve, CommandResult {
+  expect run_on(three_bands, curve) == CommandResult {
     exit_code: 1,
     stderr: "fitbands: no setting stays under the ceiling of 15.00 dB at 4000 Hz: "
       + "the lowest gives 20.31 dB\n",
-  })
+  }
 }
 
 test "a tolerance without a target is bad input" with scenarios {
@@ -582,16 +567,10 @@ test "a tolerance without a target is bad input" with scenarios {
     1000,12.00,,30.00,2.00
     """
 
-  expect_run(three_bands, curve, CommandResult {
+  expect run_on(three_bands, curve) == CommandResult {
     exit_code: 2,
     stderr: "fitbands: curve: a tolerance needs a target, on line 3\n",
-  })
-}
-
-fn expect_run_within(allowance: Str, controls: Str, curve: Str, expected: CommandResult) {
-  scenarios.run(main, autostart: false, files: [("bands", controls), ("curve", curve)], () => {
-    expect run_command("--keep-within {allowance} bands curve") == expected
-  })
+  }
 }
 
 const eleven_pitches = """
@@ -610,7 +589,7 @@ const eleven_pitches = """
   """
 
 test "an old setting that's exactly the allowance worse is kept" with scenarios {
-  expect_run_within("0.86", six_bands, eleven_pitches, CommandResult {
+  expect run_on(six_bands, eleven_pitches, "--keep-within 0.86") == CommandResult {
     stdout: """
       band      center Hz  dB/step      range  old step  new step
       low             250     1.00  -12 to 12        -3        -3
@@ -637,11 +616,11 @@ test "an old setting that's exactly the allowance worse is kept" with scenarios 
       New worst error: 2.00 dB (old setting kept: the search found 1.14 dB)
 
       """,
-  })
+  }
 }
 
 test "an old setting that's a hundredth past the allowance isn't kept" with scenarios {
-  expect_run_within("0.85", six_bands, eleven_pitches, CommandResult {
+  expect run_on(six_bands, eleven_pitches, "--keep-within 0.85") == CommandResult {
     stdout: """
       band      center Hz  dB/step      range  old step  new step
       low             250     1.00  -12 to 12        -3        -2
@@ -668,7 +647,7 @@ test "an old setting that's a hundredth past the allowance isn't kept" with scen
       New worst error: 1.14 dB (the least possible)
 
       """,
-  })
+  }
 }
 
 fn expect_never_kept(flaw: Str) {
@@ -679,16 +658,20 @@ fn expect_never_kept(flaw: Str) {
 
 test "an old setting that whistles is never kept, even at a row without a target" with scenarios {
   rows = each("500,10,16,14\n1000,10,10,30\n", "500,10,16,30\n1000,10,,11\n")
-  with_curve(rows, () => expect_never_kept("it passes the ceiling"))
+  with_files(two_bands, curve_header + rows, () => expect_never_kept("it passes the ceiling"))
 }
 
 test "an old setting that's out of range is never kept"
     with scenarios, OldModule = OddModule { old_steps: [13, 12] } {
-  with_curve("500,10,35,40\n", () => expect_never_kept("a step is out of range"))
+  with_files(
+    two_bands,
+    curve_header + "500,10,35,40\n",
+    () => expect_never_kept("a step is out of range"),
+  )
 }
 
 test "an allowance is from 0 to 200, with at most two decimals" with scenarios {
-  with_curve("500,10,16,30\n", () => {
+  with_files(two_bands, curve_header + "500,10,16,30\n", () => {
     for allowance in ["0", "0.01", "0.500", "5e-1", "200"] {
       expect run_command("--keep-within {allowance} bands curve").exit_code == 0
     }
@@ -701,7 +684,7 @@ test "an allowance is from 0 to 200, with at most two decimals" with scenarios {
 }
 
 test "the help shows --keep-within" with scenarios {
-  with_curve("", () => {
+  with_files("", "", () => {
     expect run_command("--help").stdout.contains("--keep-within DB")
   })
 }
@@ -724,7 +707,7 @@ test "with an allowance of 0, a tie keeps the old setting, whatever the squares"
     4000,14.00,17.00,30.00
     """
 
-  expect_run_within("0", narrow_bands, curve, CommandResult {
+  expect run_on(narrow_bands, curve, "--keep-within 0") == CommandResult {
     stdout: """
       band  center Hz  dB/step    range  old step  new step
       a          2000     1.00  -8 to 8         2         2
@@ -743,11 +726,11 @@ test "with an allowance of 0, a tie keeps the old setting, whatever the squares"
       New worst error: 6.00 dB (old setting kept: the search found 6.00 dB)
 
       """,
-  })
+  }
 }
 
 test "the old setting is called kept even if the search found it too" with scenarios {
-  controls = """
+  bands = """
     name,center_hz,width_octaves,step_db,min_step,max_step
     mid,1400,1.5,1.00,-8,8
     """
@@ -757,7 +740,7 @@ test "the old setting is called kept even if the search found it too" with scena
     1400,12.00,17.40,30.00
     """
 
-  expect_run_within("0.5", controls, curve, CommandResult {
+  expect run_on(bands, curve, "--keep-within 0.5") == CommandResult {
     stdout: """
       band  center Hz  dB/step    range  old step  new step
       mid        1400     1.00  -8 to 8         5         5
@@ -769,7 +752,7 @@ test "the old setting is called kept even if the search found it too" with scena
       New worst error: 0.40 dB (old setting kept: the search found 0.40 dB)
 
       """,
-  })
+  }
 }
 
 test "an old setting that meets its tolerances is kept" with scenarios {
@@ -782,7 +765,7 @@ test "an old setting that meets its tolerances is kept" with scenarios {
     4000,14.00,17.00,30.00,2.00
     """
 
-  expect_run_within("1", three_bands, curve, CommandResult {
+  expect run_on(three_bands, curve, "--keep-within 1") == CommandResult {
     stdout: """
       band  center Hz  dB/step    range  old step  new step
       low         500     1.00  -8 to 8         1         1
@@ -801,7 +784,7 @@ test "an old setting that meets its tolerances is kept" with scenarios {
       Tolerances: met
 
       """,
-  })
+  }
 }
 
 test "the allowance doesn't apply to misses" with scenarios {
@@ -814,7 +797,7 @@ test "the allowance doesn't apply to misses" with scenarios {
     4000,14.00,17.00,30.00,
     """
 
-  expect_run_within("5", three_bands, curve, CommandResult {
+  expect run_on(three_bands, curve, "--keep-within 5") == CommandResult {
     stdout: """
       band  center Hz  dB/step    range  old step  new step
       low         500     1.00  -8 to 8         1        -1
@@ -833,7 +816,7 @@ test "the allowance doesn't apply to misses" with scenarios {
       Tolerances: met
 
       """,
-  })
+  }
 }
 
 test "a kept setting that misses has the search's verdict, and exit code 5" with scenarios {
@@ -847,7 +830,7 @@ test "a kept setting that misses has the search's verdict, and exit code 5" with
     4000,14.00,17.00,30.00,
     """
 
-  expect_run_within("0.25", narrow_bands, curve, CommandResult {
+  expect run_on(narrow_bands, curve, "--keep-within 0.25") == CommandResult {
     exit_code: 5,
     stdout: """
       band  center Hz  dB/step    range  old step  new step
@@ -868,21 +851,19 @@ test "a kept setting that misses has the search's verdict, and exit code 5" with
       Tolerances: missed by 1.00 dB (the least possible)
 
       """,
-  })
+  }
 }
 
 test "a kept setting's miss isn't called the least possible if the bands don't add"
     with scenarios, OldModule = OddModule { resonance: 3, old_steps: [5, 0] } {
   curve = tolerance_header + "500,10,24,25,1\n"
-  scenarios.run(main, autostart: false, files: [("bands", bands), ("curve", curve)], () => {
-    ended = run_command("--keep-within 0 bands curve")
-    expect ended.exit_code == 5
-    expect ended.stdout.ends_with("""
-      New worst error: 9.00 dB (old setting kept: the search found 9.00 dB)
-      Tolerances: missed by 8.00 dB (maybe not the least: the C module's bands don't add up as the search expects)
+  ended = run_on(two_bands, curve, "--keep-within 0")
+  expect ended.exit_code == 5
+  expect ended.stdout.ends_with("""
+    New worst error: 9.00 dB (old setting kept: the search found 9.00 dB)
+    Tolerances: missed by 8.00 dB (maybe not the least: the C module's bands don't add up as the search expects)
 
-      """)
-  })
+    """)
 }
 
 // Each step adds 1 dB, so no setting misses by less than 0.5. An effort of 1 is enough to show that
@@ -891,35 +872,33 @@ test "a kept setting's miss is only called the least possible if the search got 
     with scenarios {
   (band_count, verdict) =
     each((2, "the least possible"), (3, "the least found: a larger --effort may find less"))
-  controls = "name,center_hz,width_octaves,step_db,min_step,max_step\n"
+  bands = "name,center_hz,width_octaves,step_db,min_step,max_step\n"
     + "low,500,2,1,-12,12\n".repeat(band_count)
   curve = tolerance_header + "500,10,15.5,25,0\n"
-  scenarios.run(main, autostart: false, files: [("bands", controls), ("curve", curve)], () => {
-    ended = run_command("--effort 1 --keep-within 0 bands curve")
-    expect ended.exit_code == 5
-    expect ended.stdout.ends_with("""
-      New worst error: 0.50 dB (old setting kept: the search found 0.50 dB)
-      Tolerances: missed by 0.50 dB ({verdict})
+  ended = run_on(bands, curve, "--effort 1 --keep-within 0")
+  expect ended.exit_code == 5
+  expect ended.stdout.ends_with("""
+    New worst error: 0.50 dB (old setting kept: the search found 0.50 dB)
+    Tolerances: missed by 0.50 dB ({verdict})
 
-      """)
-  })
+    """)
 }
 
 const one_band = "name,center_hz,width_octaves,step_db,min_step,max_step\na,1000,2,1.00,-12,12\n"
 
 test "a mistyped tolerance heading doesn't pass a device that fails" with scenarios {
   curve = "hz,base_db,target_db,ceiling_db,tolerance_dB\n1000,10,15.4,30,0.1\n"
-  expect_run(one_band, curve, CommandResult {
+  expect run_on(one_band, curve) == CommandResult {
     exit_code: 2,
     stderr: "fitbands: curve: tolerance_dB: a column of tolerances must be named tolerance_db\n",
-  })
+  }
 }
 
 test "beside tolerance_db, other columns are ignored whatever their headings" with scenarios {
   curve = "hz,base_db,target_db,ceiling_db,tolerance_db,old_tolerance,note\r\n"
     + "1000,10,15.4,30,0.1,2,\"rig B, 2\"\" tube\"\r\n"
 
-  expect_run(one_band, curve, CommandResult {
+  expect run_on(one_band, curve) == CommandResult {
     exit_code: 5,
     stdout: """
       band  center Hz  dB/step      range  old step  new step
@@ -933,7 +912,7 @@ test "beside tolerance_db, other columns are ignored whatever their headings" wi
       Tolerances: missed by 0.30 dB (the least possible)
 
       """,
-  })
+  }
 }
 
 test "ditto marks in the curve's notes don't lose a row's ceiling" with scenarios {
@@ -951,14 +930,14 @@ test "ditto marks in the curve's notes don't lose a row's ceiling" with scenario
 
     """
 
-  expect_run(six_bands, curve, CommandResult {
+  expect run_on(six_bands, curve) == CommandResult {
     exit_code: 2,
     stderr: "fitbands: curve: a cell has a line break in it, in the row that begins on line 9\n",
-  })
+  }
 }
 
 test "ditto marks in the bands' notes don't lose a control" with scenarios {
-  controls = """
+  bands = """
     name,center_hz,width_octaves,step_db,min_step,max_step,note
     low,250,2,1,-12,12,
     low-mid,500,2,1,-12,12,
@@ -969,19 +948,19 @@ test "ditto marks in the bands' notes don't lose a control" with scenarios {
 
     """
 
-  expect_run(controls, eleven_pitches, CommandResult {
+  expect run_on(bands, eleven_pitches) == CommandResult {
     exit_code: 2,
     stderr: "fitbands: bands: a cell has a line break in it, in the row that begins on line 4\n",
-  })
+  }
 }
 
 fn ten_bands(width_octaves: Str) -> Text {
-  var controls = "name,center_hz,width_octaves,step_db,min_step,max_step\n"
+  var bands = "name,center_hz,width_octaves,step_db,min_step,max_step\n"
   for i, hz in [250, 367, 540, 794, 1167, 1714, 2520, 3703, 5443, 8000] {
-    controls.add("b{i + 1},{hz},{width_octaves},1.00,-12,12\n")
+    bands.add("b{i + 1},{hz},{width_octaves},1.00,-12,12\n")
   }
 
-  controls
+  bands
 }
 
 test "tolerances don't fail a wide device that meets them when they're blank" with scenarios {
@@ -1020,7 +999,7 @@ test "tolerances don't fail a wide device that meets them when they're blank" wi
     8000,20.00,19.74,60.00,
     """
 
-  expect_run(ten_bands("1.5"), curve, CommandResult {
+  expect run_on(ten_bands("1.5"), curve) == CommandResult {
     stdout: """
       band  center Hz  dB/step      range  old step  new step
       b1          250     1.00  -12 to 12         2         2
@@ -1072,7 +1051,7 @@ test "tolerances don't fail a wide device that meets them when they're blank" wi
       Tolerances: met
 
       """,
-  })
+  }
 }
 
 test "tolerances don't cost a wide device the exact setting that it gets without them"
@@ -1097,7 +1076,7 @@ test "tolerances don't cost a wide device the exact setting that it gets without
     8000,20.00,20.47,60.00,
     """
 
-  expect_run(ten_bands("2"), curve, CommandResult {
+  expect run_on(ten_bands("2"), curve) == CommandResult {
     stdout: """
       band  center Hz  dB/step      range  old step  new step
       b1          250     1.00  -12 to 12        -2        -2
@@ -1134,11 +1113,11 @@ test "tolerances don't cost a wide device the exact setting that it gets without
       Tolerances: met
 
       """,
-  })
+  }
 }
 
 test "an instrument's numbers with exponents are read" with scenarios {
-  controls = """
+  bands = """
     name,center_hz,width_octaves,step_db,min_step,max_step
     low,5.00E+02,2e0,1.00E+00,-1.20E+01,1.20E+01
     high,2e3,1.500000e+00,5.00E-01,0.00E+00,200e-1
@@ -1152,7 +1131,7 @@ test "an instrument's numbers with exponents are read" with scenarios {
     4.00E+03,-2.50E+00,,3.60E+01,
     """
 
-  expect_run(controls, curve, CommandResult {
+  expect run_on(bands, curve) == CommandResult {
     stdout: """
       band  center Hz  dB/step      range  old step  new step
       low         500     1.00  -12 to 12        -5        -5
@@ -1169,18 +1148,18 @@ test "an instrument's numbers with exponents are read" with scenarios {
       Tolerances: met
 
       """,
-  })
+  }
 }
 
 test "a number with an exponent isn't rounded" with scenarios {
-  expect_run(one_band, curve_header + "1000,1.40E+01,15,3.0005E+01\n", CommandResult {
+  expect run_on(one_band, curve_header + "1000,1.40E+01,15,3.0005E+01\n") == CommandResult {
     exit_code: 2,
     stderr: "fitbands: curve: ceiling_db: must be a number with at most 2 decimal places, on line 2\n",
-  })
+  }
 }
 
 test "the help is printed whole" with scenarios {
-  with_curve("", () => {
+  with_files("", "", () => {
     expect run_command(each("--help", "-h")) == CommandResult {
       stdout: """
         usage: fitbands [options] BANDS CURVE
@@ -1197,7 +1176,7 @@ test "the help is printed whole" with scenarios {
 }
 
 test "lost help is reported, like a lost report" with scenarios {
-  with_curve("", () => {
+  with_files("", "", () => {
     process = start_command(each("--help", "-h"))
     process.close_output()
     expect process.wait_for_exit(1m) == 3
