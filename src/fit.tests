@@ -2,10 +2,8 @@ import ./device { Band, Curve }
 import ./gains { FallingGain }
 import ./helpers {
   OddModule, RoundingModule, Sketch, band_at, crowded_device, every_setting, pitch_at,
-  plain_best_score, plain_score, safe_settings, wide_device,
+  plain_best_score, plain_score, plenty, safe_settings, wide_device,
 }
-
-const plenty = 1_000_000
 
 test "a small device gets its best setting, or is refused if it has none" (sketch: Sketch) {
   device = sketch.device()

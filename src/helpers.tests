@@ -3,6 +3,9 @@ import random
 import ./device { Band, Decibels, Device, Frequency, Hertz, Level, Octaves, Pitch, Step, Tolerance }
 import ./old_module { OldModule, Response }
 
+// Enough effort to settle any device whose settings a test can list.
+pub const plenty = 1_000_000
+
 // A band that's two octaves wide, with steps of 1 dB.
 pub fn band_at(hz: Frequency, min_step: Step = -12, max_step: Step = 12) -> Band {
   Band {

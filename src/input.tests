@@ -1,6 +1,4 @@
-const band_header = "name,center_hz,width_octaves,step_db,min_step,max_step\n"
-const curve_header = "hz,base_db,target_db,ceiling_db\n"
-const tolerance_header = "hz,base_db,target_db,ceiling_db,tolerance_db\n"
+import ./samples { band_header, curve_header, tolerance_header }
 
 fn bands_problem(rows: Str) -> Text {
   _ = read_bands(band_header + rows) catch e { return e.message }

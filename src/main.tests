@@ -3,15 +3,10 @@ import server/scenarios { CommandResult, run_command, start_command }
 import ./device { Decibels, Hertz, Step }
 import ./helpers { OddModule, PlainScore, Sketch, plain_best_score, plain_score }
 import ./old_module { OldModule }
-
-const two_bands = """
-  name,center_hz,width_octaves,step_db,min_step,max_step
-  high,1000,2,1,-12,12
-  low,500,2,1,-12,12
-  """
-
-const curve_header = "hz,base_db,target_db,ceiling_db\n"
-const tolerance_header = "hz,base_db,target_db,ceiling_db,tolerance_db\n"
+import ./samples {
+  band_header, curve_header, eleven_pitches, narrow_bands, one_band, six_bands, ten_bands,
+  three_bands, tolerance_header, two_bands, two_tight_pitches,
+}
 
 // Plays the scene on a machine that has the files "bands" and "curve". Every run starts here.
 fn with_files(bands: Str, curve: Str, scene: fn()) {
@@ -67,7 +62,7 @@ fn cell(level: Decibels?) -> Text {
 
 // The bands go from high to low, so the command has to sort them.
 fn bands_file(device: Device) -> Text {
-  var text: Text = "name,center_hz,width_octaves,step_db,min_step,max_step\n"
+  var text: Text = band_header
   for band in device.bands.sorted_by(band => -band.center_hz) {
     text.add("{band.name},{band.center_hz},{band.width_octaves},{band.step_db},")
     text.add("{band.min_step},{band.max_step}\n")
@@ -315,15 +310,13 @@ test "an old step that's out of range is marked"
 }
 
 test "a row without a target has no error" with scenarios {
-  bands = """
-    name,center_hz,width_octaves,step_db,min_step,max_step
+  bands = band_header + """
     a,1000,0.5,1.00,-12,12
     b,1400,0.3,1.00,-12,12
     c,2000,0.5,1.00,-12,12
     """
 
-  curve = """
-    hz,base_db,target_db,ceiling_db
+  curve = curve_header + """
     1000,0.00,5.00,6.00
     1400,0.00,,6.00
     2000,0.00,4.00,6.00
@@ -383,19 +376,8 @@ test "lost output counts for more than a miss" with scenarios {
   })
 }
 
-const six_bands = """
-  name,center_hz,width_octaves,step_db,min_step,max_step
-  low,250,2,1.00,-12,12
-  low-mid,500,2,1.00,-12,12
-  mid,1000,2,1.00,-12,12
-  high-mid,2000,1.5,1.00,-12,12
-  presence,4000,1.5,1.00,-12,12
-  high,8000,1.5,1.00,-12,12
-  """
-
 test "a pitch that's out of reach doesn't take the others past their tolerances" with scenarios {
-  curve = """
-    hz,base_db,target_db,ceiling_db,tolerance_db
+  curve = tolerance_header + """
     250,14.00,10.00,45.00,1.50
     350,15.50,11.00,45.00,1.50
     500,17.00,14.00,45.00,1.50
@@ -440,24 +422,8 @@ test "a pitch that's out of reach doesn't take the others past their tolerances"
   }
 }
 
-const three_bands = """
-  name,center_hz,width_octaves,step_db,min_step,max_step
-  low,500,2,1.00,-8,8
-  mid,1400,1.5,1.00,-8,8
-  high,4000,2,1.00,-8,8
-  """
-
 test "an old setting that misses isn't valid, and its smaller error is given up" with scenarios {
-  curve = """
-    hz,base_db,target_db,ceiling_db,tolerance_db
-    500,10.00,12.00,30.00,
-    1000,12.00,16.00,30.00,0.50
-    1500,12.00,18.00,30.00,
-    2000,13.00,19.00,30.00,0.50
-    4000,14.00,17.00,30.00,
-    """
-
-  expect run_on(three_bands, curve) == CommandResult {
+  expect run_on(three_bands, two_tight_pitches) == CommandResult {
     stdout: """
       band  center Hz  dB/step    range  old step  new step
       low         500     1.00  -8 to 8         1        -1
@@ -480,8 +446,7 @@ test "an old setting that misses isn't valid, and its smaller error is given up"
 }
 
 test "a new setting that misses is printed, with exit code 5" with scenarios {
-  curve = """
-    hz,base_db,target_db,ceiling_db,tolerance_db
+  curve = tolerance_header + """
     500,10.00,12.00,30.00,1.00
     1000,12.00,16.00,30.00,1.00
     1500,12.00,18.00,30.00,0.00
@@ -515,8 +480,7 @@ test "a new setting that misses is printed, with exit code 5" with scenarios {
 }
 
 test "a column of blank tolerances changes nothing" with scenarios {
-  curve = """
-    hz,base_db,target_db,ceiling_db,tolerance_db
+  curve = tolerance_header + """
     500,10.00,12.00,30.00,
     1000,12.00,16.00,30.00,
     1500,12.00,18.00,30.00,
@@ -546,8 +510,7 @@ test "a column of blank tolerances changes nothing" with scenarios {
 }
 
 test "a row without a target can leave no safe setting" with scenarios {
-  curve = """
-    hz,base_db,target_db,ceiling_db,tolerance_db
+  curve = tolerance_header + """
     500,10.00,12.00,30.00,1.00
     1000,12.00,16.00,30.00,1.00
     4000,30.00,,15.00,
@@ -561,8 +524,7 @@ test "a row without a target can leave no safe setting" with scenarios {
 }
 
 test "a tolerance without a target is bad input" with scenarios {
-  curve = """
-    hz,base_db,target_db,ceiling_db,tolerance_db
+  curve = tolerance_header + """
     500,10.00,12.00,30.00,1.00
     1000,12.00,,30.00,2.00
     """
@@ -572,21 +534,6 @@ test "a tolerance without a target is bad input" with scenarios {
     stderr: "fitbands: curve: a tolerance needs a target, on line 3\n",
   }
 }
-
-const eleven_pitches = """
-  hz,base_db,target_db,ceiling_db
-  250,14.00,10.00,45.00
-  350,15.50,11.00,45.00
-  500,17.00,14.00,45.00
-  750,18.00,19.00,45.00
-  1000,18.50,22.00,44.00
-  1500,19.00,28.00,42.00
-  2000,21.00,31.00,38.00
-  3000,24.00,35.00,36.00
-  4000,22.00,33.00,36.00
-  6000,18.00,30.00,36.00
-  8000,14.00,23.00,38.00
-  """
 
 test "an old setting that's exactly the allowance worse is kept" with scenarios {
   expect run_on(six_bands, eleven_pitches, "--keep-within 0.86") == CommandResult {
@@ -689,16 +636,8 @@ test "the help shows --keep-within" with scenarios {
   })
 }
 
-const narrow_bands = """
-  name,center_hz,width_octaves,step_db,min_step,max_step
-  a,2000,0.7,1.00,-8,8
-  b,2800,0.7,1.00,-8,8
-  c,4000,0.7,1.00,-8,8
-  """
-
 test "with an allowance of 0, a tie keeps the old setting, whatever the squares" with scenarios {
-  curve = """
-    hz,base_db,target_db,ceiling_db
+  curve = curve_header + """
     80,2.00,8.00,30.00
     2000,12.00,16.00,30.00
     2400,12.00,19.00,30.00
@@ -730,13 +669,11 @@ test "with an allowance of 0, a tie keeps the old setting, whatever the squares"
 }
 
 test "the old setting is called kept even if the search found it too" with scenarios {
-  bands = """
-    name,center_hz,width_octaves,step_db,min_step,max_step
+  bands = band_header + """
     mid,1400,1.5,1.00,-8,8
     """
 
-  curve = """
-    hz,base_db,target_db,ceiling_db
+  curve = curve_header + """
     1400,12.00,17.40,30.00
     """
 
@@ -756,8 +693,7 @@ test "the old setting is called kept even if the search found it too" with scena
 }
 
 test "an old setting that meets its tolerances is kept" with scenarios {
-  curve = """
-    hz,base_db,target_db,ceiling_db,tolerance_db
+  curve = tolerance_header + """
     500,10.00,12.00,30.00,2.00
     1000,12.00,16.00,30.00,2.00
     1500,12.00,18.00,30.00,2.00
@@ -788,16 +724,7 @@ test "an old setting that meets its tolerances is kept" with scenarios {
 }
 
 test "the allowance doesn't apply to misses" with scenarios {
-  curve = """
-    hz,base_db,target_db,ceiling_db,tolerance_db
-    500,10.00,12.00,30.00,
-    1000,12.00,16.00,30.00,0.50
-    1500,12.00,18.00,30.00,
-    2000,13.00,19.00,30.00,0.50
-    4000,14.00,17.00,30.00,
-    """
-
-  expect run_on(three_bands, curve, "--keep-within 5") == CommandResult {
+  expect run_on(three_bands, two_tight_pitches, "--keep-within 5") == CommandResult {
     stdout: """
       band  center Hz  dB/step    range  old step  new step
       low         500     1.00  -8 to 8         1        -1
@@ -820,8 +747,7 @@ test "the allowance doesn't apply to misses" with scenarios {
 }
 
 test "a kept setting that misses has the search's verdict, and exit code 5" with scenarios {
-  curve = """
-    hz,base_db,target_db,ceiling_db,tolerance_db
+  curve = tolerance_header + """
     80,2.00,8.00,30.00,5.00
     2000,12.00,16.00,30.00,
     2400,12.00,19.00,30.00,
@@ -872,8 +798,7 @@ test "a kept setting's miss is only called the least possible if the search got 
     with scenarios {
   (band_count, verdict) =
     each((2, "the least possible"), (3, "the least found: a larger --effort may find less"))
-  bands = "name,center_hz,width_octaves,step_db,min_step,max_step\n"
-    + "low,500,2,1,-12,12\n".repeat(band_count)
+  bands = band_header + "low,500,2,1,-12,12\n".repeat(band_count)
   curve = tolerance_header + "500,10,15.5,25,0\n"
   ended = run_on(bands, curve, "--effort 1 --keep-within 0")
   expect ended.exit_code == 5
@@ -883,8 +808,6 @@ test "a kept setting's miss is only called the least possible if the search got 
 
     """)
 }
-
-const one_band = "name,center_hz,width_octaves,step_db,min_step,max_step\na,1000,2,1.00,-12,12\n"
 
 test "a mistyped tolerance heading doesn't pass a device that fails" with scenarios {
   curve = "hz,base_db,target_db,ceiling_db,tolerance_dB\n1000,10,15.4,30,0.1\n"
@@ -954,18 +877,8 @@ test "ditto marks in the bands' notes don't lose a control" with scenarios {
   }
 }
 
-fn ten_bands(width_octaves: Str) -> Text {
-  var bands = "name,center_hz,width_octaves,step_db,min_step,max_step\n"
-  for i, hz in [250, 367, 540, 794, 1167, 1714, 2520, 3703, 5443, 8000] {
-    bands.add("b{i + 1},{hz},{width_octaves},1.00,-12,12\n")
-  }
-
-  bands
-}
-
 test "tolerances don't fail a wide device that meets them when they're blank" with scenarios {
-  curve = """
-    hz,base_db,target_db,ceiling_db,tolerance_db
+  curve = tolerance_header + """
     250,20.00,21.66,60.00,
     281,20.00,21.53,60.00,
     315,20.00,21.39,60.00,
@@ -1056,8 +969,7 @@ test "tolerances don't fail a wide device that meets them when they're blank" wi
 
 test "tolerances don't cost a wide device the exact setting that it gets without them"
     with scenarios {
-  curve = """
-    hz,base_db,target_db,ceiling_db,tolerance_db
+  curve = tolerance_header + """
     250,20.00,16.50,60.00,
     315,20.00,16.16,60.00,
     397,20.00,16.08,60.00,
@@ -1117,14 +1029,12 @@ test "tolerances don't cost a wide device the exact setting that it gets without
 }
 
 test "an instrument's numbers with exponents are read" with scenarios {
-  bands = """
-    name,center_hz,width_octaves,step_db,min_step,max_step
+  bands = band_header + """
     low,5.00E+02,2e0,1.00E+00,-1.20E+01,1.20E+01
     high,2e3,1.500000e+00,5.00E-01,0.00E+00,200e-1
     """
 
-  curve = """
-    hz,base_db,target_db,ceiling_db,tolerance_db
+  curve = tolerance_header + """
     5.00E+02,1.40E+01,1e1,4.50E+01,
     1e3,1.550000e+01,1.625E+01,45e0,1.50E+00
     2.00E+03,0.00E+00,7.00E+00,3.80E+01,5.00E-01

@@ -1,7 +1,5 @@
 import ./device { Band, Device }
-import ./helpers { Sketch, band_at, pitch_at, plain_best_score, plain_score }
-
-const plenty = 1_000_000
+import ./helpers { Sketch, band_at, pitch_at, plain_best_score, plain_score, plenty }
 
 fn lowest(device: Device) -> List<Step> { device.bands.map(band => band.min_step) }
 
