@@ -279,14 +279,19 @@ fn check_unsettled_fits(device: Device) {
   }
 }
 
-test "nor do they with a module that rounds its total" (sketch: Sketch, seed: u64)
-    with OldModule = RoundingModule {} {
+test "tolerances never make an unsettled fit worse, with a module that rounds its total" (
+  sketch: Sketch,
+  seed: u64,
+) with OldModule = RoundingModule {} {
   for device in [sketch.device(), wide_device(seed), crowded_device(seed)] {
     check_unsettled_fits(device)
   }
 }
 
-test "nor with one whose bands are far from adding" (sketch: Sketch, resonance: Drift) {
+test "tolerances never make an unsettled fit worse, with a module whose bands are far from adding" (
+  sketch: Sketch,
+  resonance: Drift,
+) {
   device = sketch.device()
   old_steps = device.bands.map(band => band.min_step)
   with OldModule = OddModule { resonance: Decibels(resonance), old_steps } {

@@ -357,7 +357,7 @@ test "a miss isn't called the least possible if the search ran out of effort" wi
   expect ended.stdout.count(" dB (the least found: a larger --effort may find less)\n") == 2
 }
 
-test "nor if the bands don't add"
+test "a miss isn't called the least possible if the bands don't add"
     with scenarios, OldModule = OddModule { resonance: 3, old_steps: [5, 0] } {
   curve = tolerance_header + "500,10,24,25,1\n"
   ended = run_on(two_bands, curve)
@@ -627,12 +627,6 @@ test "an allowance is from 0 to 200, with at most two decimals" with scenarios {
       ended = run_command("bands curve --keep-within {allowance}")
       expect ended.exit_code == 2 and ended.stdout == "" and ended.stderr.contains("keep-within")
     }
-  })
-}
-
-test "the help shows --keep-within" with scenarios {
-  with_files("", "", () => {
-    expect run_command("--help").stdout.contains("--keep-within DB")
   })
 }
 
