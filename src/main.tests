@@ -1,8 +1,8 @@
 // These tests run the real main, and the real C code, on a simulated machine.
 import server/scenarios { CommandResult, run_command, start_command }
-import ./device { Decibels, Hertz, Step }
+import ./device { Band, Decibels, Hertz, Pitch, Step }
 import ./helpers { OddModule, PlainScore, Sketch, plain_best_score, plain_score }
-import ./old_module { OldModule }
+import ./old_module { OldModule, Response }
 import ./samples {
   band_header, curve_header, eleven_pitches, narrow_bands, one_band, six_bands, ten_bands,
   three_bands, tolerance_header, two_bands, two_tight_pitches,
@@ -96,83 +96,101 @@ fn read_level(word: Str) -> Decibels? {
   some(Decibels.read(word) else panic("it's a level or a dash"))
 }
 
-// `kept` is the old setting's score, if that setting should be printed in place of the best.
-fn check_report(device: Device, output: Str, best: PlainScore, kept: PlainScore? = none) {
-  [settings, pitches, summary] = output.split_text("\n\n").list() else panic("it has three parts")
-  band_rows = read_table(settings)
-  expect band_rows.size == device.bands.size
-  for i, band in device.bands {
-    expect band_rows[i][0] == band.name and Hertz.read(band_rows[i][1]) == band.center_hz
-    expect band_rows[i][2..6].join(" ") == "{band.step_db} {band.min_step} to {band.max_step}"
+fn error_of(pitch: Pitch, gain: Response) -> Decibels? { gain - (try pitch.target_db) }
+
+fn misses(pitch: Pitch, gain: Response) -> Bool {
+  error_of(pitch, gain) is some(error) and pitch.tolerance_db is some(limit) and error.abs() > limit
+}
+
+fn any_has_tolerance(curve: [Pitch]) -> Bool { curve.any(pitch => pitch.tolerance_db is not none) }
+
+// Returns the old steps and the new ones that the table shows.
+fn check_settings_table(bands: [Band], text: Str) -> (List<Step>, List<Step>) {
+  rows = read_table(text)
+  expect rows.size == bands.size
+  for i, band in bands {
+    expect rows[i][0] == band.name and Hertz.read(rows[i][1]) == band.center_hz
+    expect rows[i][2..6].join(" ") == "{band.step_db} {band.min_step} to {band.max_step}"
   }
 
-  (old_steps, new_steps) = (read_steps(band_rows, 6), read_steps(band_rows, 7))
-  curve = device.curve.sorted_by(pitch => pitch.hz)
-  expect old_steps
-    == OldModule.adjust(device.bands, curve.filter(pitch => pitch.target_db is not none))
-  expect plain_score(device, new_steps) == (kept else best)
-  if kept is not none { expect new_steps == old_steps }
+  (read_steps(rows, 6), read_steps(rows, 7))
+}
 
-  old_gains = OldModule.response(device.bands, old_steps, curve)
-  new_gains = OldModule.response(device.bands, new_steps, curve)
-  pitch_rows = read_table(pitches)
-  expect pitch_rows.size == curve.size
-  has_tolerances = curve.any(pitch => pitch.tolerance_db is not none)
-  var old_worst = Decibels(0), flaw = ""
+fn check_errors_table(curve: [Pitch], old_gains: [Response], new_gains: [Response], text: Str) {
+  rows = read_table(text)
+  expect rows.size == curve.size
   for at, pitch in curve {
-    old_error = pitch.target_db.map(target => old_gains[at] - target)
-    new_error = pitch.target_db.map(target => new_gains[at] - target)
     var levels: List<Decibels?> = [
       pitch.target_db,
       pitch.ceiling_db,
       old_gains[at],
-      old_error,
+      error_of(pitch, old_gains[at]),
       new_gains[at],
-      new_error,
+      error_of(pitch, new_gains[at]),
     ]
-    if has_tolerances { levels.insert(1, pitch.tolerance_db) }
-    expect Hertz.read(pitch_rows[at][0]) == pitch.hz
-    expect pitch_rows[at][1..1 + levels.size].map(word => read_level(word)) == levels
+    if any_has_tolerance(curve) { levels.insert(1, pitch.tolerance_db) }
+    expect Hertz.read(rows[at][0]) == pitch.hz
+    expect rows[at][1..1 + levels.size].map(word => read_level(word)) == levels
 
     var remarks = List<Str>()
-    if old_gains[at] > pitch.ceiling_db {
-      remarks.push("old whistles")
-      flaw = " (not valid: it passes the ceiling)"
-    }
+    if old_gains[at] > pitch.ceiling_db { remarks.push("old whistles") }
+    if misses(pitch, old_gains[at]) { remarks.push("old misses") }
+    if misses(pitch, new_gains[at]) { remarks.push("new misses") }
+    expect rows[at][1 + levels.size..].join(" ") == remarks.join(", ")
+  }
+}
 
-    if is_past(old_error, pitch.tolerance_db) {
-      remarks.push("old misses")
-      if flaw == "" { flaw = " (not valid: it misses a tolerance)" }
-    }
-
-    if is_past(new_error, pitch.tolerance_db) { remarks.push("new misses") }
-    expect pitch_rows[at][1 + levels.size..].join(" ") == remarks.join(", ")
-    if old_error is some(error) { old_worst = max(old_worst, error.abs()) }
+fn expected_old_error_line(curve: [Pitch], old_gains: [Response]) -> Text {
+  var worst = Decibels(0), flaw = ""
+  for at, pitch in curve {
+    if old_gains[at] > pitch.ceiling_db { flaw = " (not valid: it passes the ceiling)" }
+    if misses(pitch, old_gains[at]) and flaw == "" { flaw = " (not valid: it misses a tolerance)" }
+    if error_of(pitch, old_gains[at]) is some(error) { worst = max(worst, error.abs()) }
   }
 
+  "Old worst error: {worst} dB{flaw}\n"
+}
+
+fn expected_new_error_line(curve: [Pitch], best: PlainScore, kept: PlainScore?) -> Text {
   remark: Text = if kept is not none {
     "old setting kept: the search found {best.worst} dB"
-  } else if has_tolerances {
+  } else if any_has_tolerance(curve) {
     "the least possible for these tolerances"
   } else {
     "the least possible"
   }
 
-  ending: Text = if not has_tolerances {
+  "New worst error: {(kept else best).worst} dB ({remark})\n"
+}
+
+fn expected_tolerances_line(curve: [Pitch], best: PlainScore) -> Text {
+  if not any_has_tolerance(curve) {
     ""
   } else if best.miss == 0 {
     "Tolerances: met\n"
   } else {
     "Tolerances: missed by {best.miss} dB (the least possible)\n"
   }
-
-  expect summary
-    == "Old worst error: {old_worst} dB{flaw}\n"
-      + "New worst error: {(kept else best).worst} dB ({remark})\n{ending}"
 }
 
-fn is_past(error: Decibels?, tolerance: Decibels?) -> Bool {
-  error is some(known) and tolerance is some(limit) and known.abs() > limit
+// `kept` is the old setting's score, if that setting should be printed in place of the best.
+fn check_report(device: Device, output: Str, best: PlainScore, kept: PlainScore? = none) {
+  [settings, errors, summary] = output.split_text("\n\n").list() else panic("it has three parts")
+  curve = device.curve.sorted_by(pitch => pitch.hz)
+
+  (old_steps, new_steps) = check_settings_table(device.bands, settings)
+  expect old_steps
+    == OldModule.adjust(device.bands, curve.filter(pitch => pitch.target_db is not none))
+  expect plain_score(device, new_steps) == (kept else best)
+  if kept is not none { expect new_steps == old_steps }
+
+  old_gains = OldModule.response(device.bands, old_steps, curve)
+  check_errors_table(curve, old_gains, OldModule.response(device.bands, new_steps, curve), errors)
+
+  expect summary
+    == expected_old_error_line(curve, old_gains)
+      + expected_new_error_line(curve, best, kept)
+      + expected_tolerances_line(curve, best)
 }
 
 test "any small device's report reads back as the C module's answers" (sketch: Sketch)
