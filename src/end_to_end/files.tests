@@ -6,6 +6,49 @@ import ../samples {
   two_bands,
 }
 
+test "a spreadsheet's files are read, whatever the order of their rows and columns" with scenarios {
+  bands = [
+    "\u{feff}max_step,min_step,name,step_db,width_octaves,center_hz",
+    "8,-8,high,1,2,4000",
+    "8,-8,low,1,2,500",
+    "8,-8,mid,1,1.5,1400",
+    "",
+  ].join("\r\n")
+
+  curve = [
+    "\u{feff}ceiling_db,target_db,note,base_db,hz",
+    "30.00,18.00,,14.00,4000",
+    "30.00,15.00,,12.00,1000",
+    "30.00,19.00,,12.00,1500",
+    "30.00,13.00,,10.00,500",
+    "30.00,17.00,,12.40,1000",
+    "30.00,21.00,,13.00,2500",
+    ",,,,",
+    "",
+  ].join("\r\n")
+
+  expect run_on(bands, curve) == CommandResult {
+    stdout: """
+      band  center Hz  dB/step    range  old step  new step
+      low         500     1.00  -8 to 8         2         0
+      mid        1400     1.00  -8 to 8         6         6
+      high       4000     1.00  -8 to 8         3         5
+
+        Hz  target  ceiling  old gain  old error  new gain  new error
+       500   13.00    30.00     13.15      +0.15     11.22      -1.78
+      1000   15.00    30.00     17.67      +2.67     16.96      +1.96
+      1000   17.00    30.00     18.07      +1.07     17.36      +0.36
+      1500   19.00    30.00     19.28      +0.28     19.42      +0.42
+      2500   21.00    30.00     17.94      -3.06     19.15      -1.85
+      4000   18.00    30.00     18.06      +0.06     19.99      +1.99
+
+      Old worst error: 3.06 dB
+      New worst error: 1.99 dB (the least possible)
+
+      """,
+  }
+}
+
 test "bad input is reported with its file" with scenarios {
   with_files(two_bands, curve_header + "500,10,16,30\n0,10,10,30\n", () => {
     expect run_command("bands curve")
@@ -37,11 +80,27 @@ test "a tolerance without a target is bad input" with scenarios {
   }
 }
 
+test "a control that reaches past 200 dB is bad input" with scenarios {
+  bands = band_header + "a,1000,2,2,-12,1.01e2\n"
+  expect run_on(bands, curve_header + "1000,10,15,30\n") == CommandResult {
+    exit_code: 2,
+    stderr: "fitbands: bands: the control's range must be within -200 to 200 dB, on line 2\n",
+  }
+}
+
 test "a mistyped tolerance heading doesn't pass a device that fails" with scenarios {
   curve = "hz,base_db,target_db,ceiling_db,tolerance_dB\n1000,10,15.4,30,0.1\n"
   expect run_on(one_band, curve) == CommandResult {
     exit_code: 2,
     stderr: "fitbands: curve: tolerance_dB: a column of tolerances must be named tolerance_db\n",
+  }
+}
+
+test "a mistyped tolerance heading is refused even if its column is empty" with scenarios {
+  curve = "hz,base_db,target_db,ceiling_db,Tol (dB)\n1000,10,15,30,\n"
+  expect run_on(one_band, curve) == CommandResult {
+    exit_code: 2,
+    stderr: "fitbands: curve: Tol (dB): a column of tolerances must be named tolerance_db\n",
   }
 }
 
@@ -102,6 +161,49 @@ test "ditto marks in the bands' notes don't lose a control" with scenarios {
   expect run_on(bands, eleven_pitches) == CommandResult {
     exit_code: 2,
     stderr: "fitbands: bands: a cell has a line break in it, in the row that begins on line 4\n",
+  }
+}
+
+test "a line break in a cell is reported ahead of an earlier bad value" with scenarios {
+  curve = "hz,base_db,target_db,ceiling_db,note\n500,10,x,30,\n\n1000,10,15,30,\"one\ntwo\"\n"
+  expect run_on(one_band, curve) == CommandResult {
+    exit_code: 2,
+    stderr: "fitbands: curve: a cell has a line break in it, in the row that begins on line 4\n",
+  }
+}
+
+test "names that look like numbers are printed as written, and a range needn't include 0"
+    with scenarios {
+  bands = band_header + """
+    007,31.5,2,1.50,2,6
+    1e3,1000,1,0.25,-20,-4
+    2.50,4000,1.5,2.00,3,3
+    """
+
+  curve = curve_header + """
+    31.5,0.00,7.00,20.00
+    1000,10.00,8.00,20.00
+    2000,10.00,11.50,20.00
+    4000,5.00,11.00,20.00
+    """
+
+  expect run_on(bands, curve) == CommandResult {
+    stdout: """
+      band  center Hz  dB/step      range  old step  new step
+      007        31.5     1.50     2 to 6         5         5
+      1e3        1000     0.25  -20 to -4       -10       -10
+      2.50       4000     2.00     3 to 3         3         3
+
+        Hz  target  ceiling  old gain  old error  new gain  new error
+      31.5    7.00    20.00      7.50      +0.50      7.50      +0.50
+      1000    8.00    20.00      8.01      +0.01      8.01      +0.01
+      2000   11.50    20.00     11.64      +0.14     11.64      +0.14
+      4000   11.00    20.00     10.91      -0.09     10.91      -0.09
+
+      Old worst error: 0.50 dB
+      New worst error: 0.50 dB (the least possible)
+
+      """,
   }
 }
 

@@ -150,6 +150,34 @@ test "an old setting that whistles is never kept, even at a row without a target
   with_files(two_bands, curve_header + rows, () => expect_never_kept("it passes the ceiling"))
 }
 
+test "the widest allowance doesn't keep an old setting that just passes a ceiling" with scenarios {
+  curve = curve_header + """
+    500,10.00,12.00,30.00
+    1500,12.00,18.00,30.00
+    2500,13.00,,16.50
+    4000,14.00,17.00,30.00
+    """
+
+  expect run_on(three_bands, curve, "--keep-within 200") == CommandResult {
+    stdout: """
+      band  center Hz  dB/step    range  old step  new step
+      low         500     1.00  -8 to 8         1         1
+      mid        1400     1.00  -8 to 8         5         6
+      high       4000     1.00  -8 to 8         2         1
+
+        Hz  target  ceiling  old gain  old error  new gain  new error
+       500   12.00    30.00     11.92      -0.08     12.08      +0.08
+      1500   18.00    30.00     17.76      -0.24     18.44      +0.44
+      2500       -    16.50     16.70          -     16.45          -  old whistles
+      4000   17.00    30.00     16.86      -0.14     16.03      -0.97
+
+      Old worst error: 0.24 dB (not valid: it passes the ceiling)
+      New worst error: 0.97 dB (the least possible)
+
+      """,
+  }
+}
+
 test "an old setting that's out of range is never kept"
     with scenarios, OldModule = OddModule { old_steps: [13, 12] } {
   with_files(

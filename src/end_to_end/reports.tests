@@ -100,6 +100,42 @@ test "a search that ran out of effort says so" with scenarios {
   })
 }
 
+test "a search that ran out of effort may end where it began" with scenarios {
+  bands = band_header + """
+    low,500,2,1.00,-8,8
+    mid,1000,2,1.00,-8,8
+    high,2000,2,1.00,-8,8
+    """
+
+  curve = curve_header + """
+    500,10.00,14.00,30.00
+    700,11.00,14.50,30.00
+    1000,12.00,17.00,30.00
+    1400,12.00,15.00,30.00
+    2000,13.00,16.00,30.00
+    """
+
+  expect run_on(bands, curve, "--effort 1") == CommandResult {
+    stdout: """
+      band  center Hz  dB/step    range  old step  new step
+      low         500     1.00  -8 to 8         2         2
+      mid        1000     1.00  -8 to 8         3         3
+      high       2000     1.00  -8 to 8         1         1
+
+        Hz  target  ceiling  old gain  old error  new gain  new error
+       500   14.00    30.00     13.64      -0.36     13.64      -0.36
+       700   14.50    30.00     15.33      +0.83     15.33      +0.83
+      1000   17.00    30.00     16.50      -0.50     16.50      -0.50
+      1400   15.00    30.00     15.84      +0.84     15.84      +0.84
+      2000   16.00    30.00     15.78      -0.22     15.78      -0.22
+
+      Old worst error: 0.84 dB
+      New worst error: 0.84 dB (the least found: a larger --effort may find less)
+
+      """,
+  }
+}
+
 // The search proposes [12, 2], which really gives 27 dB and whistles.
 test "a proposal that's turned down isn't printed"
     with scenarios, OldModule = OddModule { resonance: 3, old_steps: [5, 0] } {
