@@ -15,12 +15,11 @@ pub type Verdict =
   | out_of_effort
   | bands_do_not_add  // One of the module's responses wasn't what the search had worked out.
 
-// `by_band` is the old module's setting, and `joint` is the one that the search found.
-// `miss_verdict` is about its worst miss alone, and `verdict` about its worst miss and then its
-// worst error.
+// `miss_verdict` is about the found setting's worst miss alone, and `verdict` about its worst miss
+// and then its worst error.
 pub data Fit {
-  by_band: Trial,
-  joint: Trial,
+  old_setting: Trial,
+  found_setting: Trial,
   verdict: Verdict,
   miss_verdict: Verdict,
   is_old_kept: Bool = false,
@@ -28,7 +27,7 @@ pub data Fit {
 
 // The setting that's printed as the new one.
 pub fn Fit.chosen(self) -> read Trial {
-  if @is_old_kept { @by_band } else { @joint }
+  if @is_old_kept { @old_setting } else { @found_setting }
 }
 
 // The response at this pitch is above the ceiling with every control at its lowest. That only
@@ -93,20 +92,26 @@ fn adds_up(device: Device, gains: Gains, trial: Trial) -> Bool {
 
 // A safe setting. `bands_add` covers every setting that was tried on the way to it, and the last
 // two fields say what the search ruled out by the table, as a proposal's do.
-type Found { trial: Trial, bands_add: Bool, has_least_miss: Bool = false, is_best: Bool = false }
+type Candidate {
+  trial: Trial,
+  bands_add: Bool,
+  has_least_miss: Bool = false,
+  is_best: Bool = false,
+}
 
 // Returns the old setting if it's safe. Otherwise it turns every control down, a step at a time,
 // which keeps the old curve's shape for the search. It gives up at the lowest setting.
-fn safe_start(device: Device, gains: Gains, by_band: Trial) -> Found {
-  proved require gains.describes(device), by_band.response.size == device.curve.size
-  spec old_added = matches_table(device, gains, by_band)
+fn safe_start(device: Device, gains: Gains, old_setting: Trial) -> Candidate {
+  proved require gains.describes(device), old_setting.response.size == device.curve.size
+  spec old_added = matches_table(device, gains, old_setting)
   claim if succeeds and result.bands_add { old_added and every_trial_added(device, gains) }
   claim if succeeds and old_added and not result.bands_add { was_seen_not_to_add(device, gains) }
 
   lowest = device.bands.map(band => band.min_step)
-  var trial = by_band, bands_add = adds_up(device, gains, by_band)
+  var trial = old_setting, bands_add = adds_up(device, gains, old_setting)
   while not trial.is_safe(device) {
-    invariant trial == by_band or (not by_band.is_safe(device) and was_answered(device, trial))
+    invariant trial == old_setting
+      or (not old_setting.is_safe(device) and was_answered(device, trial))
     invariant if bands_add { matches_table(device, gains, trial) }
     invariant if old_added and not bands_add { was_seen_not_to_add(device, gains) }
 
@@ -127,7 +132,7 @@ fn safe_start(device: Device, gains: Gains, by_band: Trial) -> Found {
     bands_add = bands_add and adds_up(device, gains, trial)
   }
 
-  Found { trial, bands_add }
+  Candidate { trial, bands_add }
 }
 
 fn can_replace(device: Device, start: Trial, tried: Trial) -> Bool {
@@ -146,14 +151,14 @@ spec fn has_same_limits(device: Device, aim: Device) -> Bool {
 }
 
 // The setting is safe, and if the bands are said to add, they add for it.
-spec fn Found.is_sound(self, device: Device, gains: Gains) -> Bool {
+spec fn Candidate.is_sound(self, device: Device, gains: Gains) -> Bool {
   within_ranges(device.bands, @trial.steps)
     and under_ceiling(device.curve, @trial.response)
     and if @bands_add { is_sum(device.curve, gains, @trial.steps, @trial.response) }
 }
 
 // If the bands are said to add, no safe setting for which they do is one that was ruled out.
-spec fn Found.has_true_verdicts(self, device: Device, gains: Gains) -> Bool {
+spec fn Candidate.has_true_verdicts(self, device: Device, gains: Gains) -> Bool {
   if @bands_add {
     (if @is_best { @has_least_miss })
       and (every steps: List<Step>, response: List<Response>, miss: Int {
@@ -175,7 +180,13 @@ spec fn Found.has_true_verdicts(self, device: Device, gains: Gains) -> Bool {
 
 // Has the C module check what the search proposes from `start`. Settings are judged by `aim`, which
 // is the device with its tolerances or without, and `gains` is the table of `aim`.
-fn search_from(device: Device, aim: Device, gains: Gains, start: Found, effort: Effort) -> Found {
+fn search_from(
+  device: Device,
+  aim: Device,
+  gains: Gains,
+  start: Candidate,
+  effort: Effort,
+) -> Candidate {
   proved require has_same_limits(device, aim), gains.describes(aim), start.is_sound(device, gains)
   claim result.is_sound(device, gains) and result.has_true_verdicts(aim, gains)
   claim can_replace(aim, start.trial, result.trial)
@@ -200,7 +211,7 @@ fn search_from(device: Device, aim: Device, gains: Gains, start: Found, effort: 
   }
 
   if can_replace(aim, start.trial, tried) {
-    return Found {
+    return Candidate {
       trial: tried,
       bands_add: start.bands_add and adds_up(aim, gains, tried),
       has_least_miss: proposal.has_least_miss,
@@ -216,7 +227,7 @@ fn search_from(device: Device, aim: Device, gains: Gains, start: Found, effort: 
   // or keeps `start` if that fails too.
   cautious = search.improve(gains.with_margin(gains.band_count()), start.trial.steps, effort)
   retried = Trial.run(device, cautious.steps)
-  Found {
+  Candidate {
     trial: if can_replace(aim, start.trial, retried) { retried } else { start.trial },
     bands_add: false,
   }
@@ -225,7 +236,7 @@ fn search_from(device: Device, aim: Device, gains: Gains, start: Found, effort: 
 // The search will give up any amount elsewhere for a smaller miss, so its effort can run out far
 // from the best. Unless it got to the best, this searches again from the setting that's found with
 // no tolerances, and takes the better of the two.
-fn find_setting(device: Device, gains: Gains, start: Found, effort: Effort) -> Found {
+fn find_setting(device: Device, gains: Gains, start: Candidate, effort: Effort) -> Candidate {
   proved require gains.describes(device), start.is_sound(device, gains)
   claim result.is_sound(device, gains) and result.has_true_verdicts(device, gains)
   claim can_replace(device, start.trial, result.trial)
@@ -234,13 +245,13 @@ fn find_setting(device: Device, gains: Gains, start: Found, effort: Effort) -> F
   claim if start.bands_add and not result.bands_add { was_seen_not_to_add(device, gains) }
 
   // By the tolerances, it does as well as the setting of every search that it made.
-  claim every search_from(_, _, _, _, _) returned found {
-    found.trial.response.size == device.curve.size
+  claim every search_from(_, _, _, _, _) returned candidate {
+    candidate.trial.response.size == device.curve.size
       and does_as_well_as(
         device.curve,
         result.trial.response,
-        found.trial.worst_miss(device.curve).units,
-        found.trial.worst_error(device.curve),
+        candidate.trial.worst_miss(device.curve).units,
+        candidate.trial.worst_error(device.curve),
       )
   }
 
@@ -257,7 +268,7 @@ fn find_setting(device: Device, gains: Gains, start: Found, effort: Effort) -> F
   blank =
     search_from(device, device.without_tolerances(), gains.without_tolerances(), start, effort)
   refined = search_from(device, device, gains, blank, effort)
-  Found {
+  Candidate {
     trial: if can_replace(device, refined.trial, direct.trial) {
       direct.trial
     } else {
@@ -277,39 +288,39 @@ table verdict_on(bands_add: Bool, is_best: Bool) -> Verdict {
 
 pub fn fit(device: Device, effort: Effort) -> Fit {
   // The setting found can be dialed in, and doesn't whistle.
-  claim if succeeds { within_ranges(device.bands, result.joint.steps) }
-  claim if succeeds { under_ceiling(device.curve, result.joint.response) }
+  claim if succeeds { within_ranges(device.bands, result.found_setting.steps) }
+  claim if succeeds { under_ceiling(device.curve, result.found_setting.response) }
 
   // Its worst miss is no larger than a safe old setting's.
   claim if succeeds
-      and within_ranges(device.bands, result.by_band.steps)
-      and under_ceiling(device.curve, result.by_band.response) {
+      and within_ranges(device.bands, result.old_setting.steps)
+      and under_ceiling(device.curve, result.old_setting.response) {
     every miss: Int {
-      if misses_by_at_most(device.curve, result.by_band.response, miss) {
-        misses_by_at_most(device.curve, result.joint.response, miss)
+      if misses_by_at_most(device.curve, result.old_setting.response, miss) {
+        misses_by_at_most(device.curve, result.found_setting.response, miss)
       }
     }
   }
 
   // Its worst error is no larger than a valid old setting's.
   claim if succeeds
-      and within_ranges(device.bands, result.by_band.steps)
-      and under_ceiling(device.curve, result.by_band.response)
-      and misses_by_at_most(device.curve, result.by_band.response, 0) {
+      and within_ranges(device.bands, result.old_setting.steps)
+      and under_ceiling(device.curve, result.old_setting.response)
+      and misses_by_at_most(device.curve, result.old_setting.response, 0) {
     every limit: Decibels {
-      if follows_target(device.curve, result.by_band.response, limit) {
-        follows_target(device.curve, result.joint.response, limit)
+      if follows_target(device.curve, result.old_setting.response, limit) {
+        follows_target(device.curve, result.found_setting.response, limit)
       }
     }
   }
 
   // It's the best of the searches with tolerances and without, at this effort.
   claim if succeeds {
-    any find_setting(searched, _, _, spent) returned found {
+    any find_setting(searched, _, _, spent) returned candidate {
       searched == device
         and spent == effort
-        and found.trial == result.joint
-        and (found.bands_add and found.is_best) == (result.verdict == :best_possible)
+        and candidate.trial == result.found_setting
+        and (candidate.bands_add and candidate.is_best) == (result.verdict == :best_possible)
     }
   }
 
@@ -320,7 +331,7 @@ pub fn fit(device: Device, effort: Effort) -> Fit {
       measured == device and every steps: List<Step>, response: List<Response>, miss: Int {
         if is_safe_sum(device, gains, steps, response)
             and misses_by_at_most(device.curve, response, miss) {
-          misses_by_at_most(device.curve, result.joint.response, miss)
+          misses_by_at_most(device.curve, result.found_setting.response, miss)
         }
       }
     }
@@ -334,7 +345,7 @@ pub fn fit(device: Device, effort: Effort) -> Fit {
           and every steps: List<Step>, response: List<Response>, miss: Int, worst: Decibels {
             if is_safe_sum(device, gains, steps, response)
                 and does_as_well_as(device.curve, response, miss, worst) {
-              does_as_well_as(device.curve, result.joint.response, miss, worst)
+              does_as_well_as(device.curve, result.found_setting.response, miss, worst)
             }
           }
       }
@@ -373,12 +384,12 @@ pub fn fit(device: Device, effort: Effort) -> Fit {
     any OldModule.adjust(bands, curve) returned steps {
       bands == device.bands
         and curve == device.curve.filter(pitch => pitch.target_db is not none)
-        and steps == result.by_band.steps
+        and steps == result.old_setting.steps
     }
   }
 
-  claim if succeeds { was_answered(device, result.by_band) }
-  claim if succeeds { was_answered(device, result.joint) }
+  claim if succeeds { was_answered(device, result.old_setting) }
+  claim if succeeds { was_answered(device, result.found_setting) }
 
   // It only says that there's no safe setting if the lowest one whistles, and it gives a pitch
   // where that happens and the response there.
@@ -433,12 +444,12 @@ pub fn fit(device: Device, effort: Effort) -> Fit {
 
   // This goes first, since the lowest setting is only the quietest if no band's gain falls.
   gains = Gains.measure(device)
-  by_band = Trial.run(device, OldModule.adjust(device.bands, device.targeted_pitches()))
-  found = find_setting(device, gains, safe_start(device, gains, by_band), effort)
+  old_setting = Trial.run(device, OldModule.adjust(device.bands, device.targeted_pitches()))
+  candidate = find_setting(device, gains, safe_start(device, gains, old_setting), effort)
   Fit {
-    by_band,
-    joint: found.trial,
-    verdict: verdict_on(found.bands_add, found.is_best),
-    miss_verdict: verdict_on(found.bands_add, found.has_least_miss),
+    old_setting,
+    found_setting: candidate.trial,
+    verdict: verdict_on(candidate.bands_add, candidate.is_best),
+    miss_verdict: verdict_on(candidate.bands_add, candidate.has_least_miss),
   }
 }

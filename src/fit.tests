@@ -9,7 +9,8 @@ test "a small device gets its best setting, or is refused if it has none" (sketc
   device = sketch.device()
   if plain_best_score(device) is some(best) {
     fitted = fit(device, plenty)
-    expect plain_score(device, fitted.joint.steps) == best and fitted.verdict == :best_possible
+    expect plain_score(device, fitted.found_setting.steps) == best
+      and fitted.verdict == :best_possible
     expect fitted.miss_verdict == :best_possible
   } else {
     expect fit(device, plenty) fails NoSafeSetting { is_certain: true, .. }
@@ -26,7 +27,7 @@ test "a wide device gets the least worst miss and error whenever it's told so" (
   // With little effort the neighbors aren't settled, so more is left to the search of all bands.
   for effort in [1, 10, 30, 100, 300, plenty] {
     fitted = fit(device, effort)
-    score = plain_score(device, fitted.joint.steps) else panic("it whistles")
+    score = plain_score(device, fitted.found_setting.steps) else panic("it whistles")
     expect (fitted.verdict == :best_possible and score.ties(best))
       or (fitted.verdict == :out_of_effort and effort < plenty)
     expect (fitted.miss_verdict == :best_possible and score.miss == best.miss)
@@ -46,7 +47,7 @@ fn span_of_change(from: [Step], to: [Step]) -> Int {
 
 test "no change to eight neighbors gives a wide device a smaller sum of squares" (seed: u64) {
   device = wide_device(seed)
-  chosen = fit(device, plenty).joint.steps catch NoSafeSetting { .. } { return }
+  chosen = fit(device, plenty).found_setting.steps catch NoSafeSetting { .. } { return }
   score = plain_score(device, chosen) else panic("it whistles")
   for other in safe_settings(device) {
     if other.score < score { expect span_of_change(chosen, other.steps) > 8 }
@@ -56,19 +57,19 @@ test "no change to eight neighbors gives a wide device a smaller sum of squares"
 test "the ceiling comes before an old setting's smaller error" {
   device = Device { bands: [band_at(1000)], curve: [pitch_at(1000, 8, ceiling_db: 5)] }
   fitted = fit(device, plenty)
-  expect fitted.by_band.steps == [8] and fitted.joint.steps == [5]
+  expect fitted.old_setting.steps == [8] and fitted.found_setting.steps == [5]
 }
 
 test "a row without a target guards its ceiling, and the old setting doesn't aim at it" {
   curve = [pitch_at(500, 4), pitch_at(1000, none, ceiling_db: 6)]
   fitted = fit(Device { bands: [band_at(1000)], curve }, plenty)
-  expect fitted.by_band.steps == [8] and fitted.joint.steps == [6]
+  expect fitted.old_setting.steps == [8] and fitted.found_setting.steps == [6]
 }
 
 test "a tolerance never buys a whistle" {
   guard = pitch_at(1000, each(none, some(0)), ceiling_db: 6)
   device = Device { bands: [band_at(1000)], curve: [pitch_at(500, 5, tolerance_db: 0), guard] }
-  expect fit(device, each(1, plenty)).joint.steps[0] <= 6
+  expect fit(device, each(1, plenty)).found_setting.steps[0] <= 6
 }
 
 test "a safe old setting is never better, however small the effort" (sketch: Sketch) {
@@ -76,20 +77,20 @@ test "a safe old setting is never better, however small the effort" (sketch: Ske
   old_steps = OldModule.adjust(device.bands, device.targeted_pitches())
   old_score = plain_score(device, old_steps) else return
   for effort in 1..=10 {
-    expect plain_score(device, fit(device, effort).joint.steps) is some(score)
+    expect plain_score(device, fit(device, effort).found_setting.steps) is some(score)
       and score <= old_score
   }
 }
 
 test "the lowest setting may be the only safe one" {
   device = Device { bands: [band_at(1000)], curve: [pitch_at(1000, 8, ceiling_db: -12)] }
-  expect fit(device, plenty).joint.steps == [-12]
+  expect fit(device, plenty).found_setting.steps == [-12]
 }
 
 test "an old setting that's out of range isn't kept" {
   device = Device { bands: [band_at(1000)], curve: [pitch_at(1000, 20)] }
   OldModule.adjust.answer_next([each(20, -20)])
-  expect fit(device, each(1, plenty)).joint.is_in_range(device.bands)
+  expect fit(device, each(1, plenty)).found_setting.is_in_range(device.bands)
 }
 
 test "a band that works backward isn't mistaken for having no safe setting" {
@@ -104,7 +105,7 @@ test "a proposal that really whistles, or is really worse, is turned down"
   (pitch, highest) = each((pitch_at(1000, 4, ceiling_db: 4), 2), (pitch_at(1000, 2), 1))
   device = Device { bands: [band_at(500, 0, highest), band_at(1000, 0, highest)], curve: [pitch] }
   fitted = fit(device, plenty)
-  expect fitted.joint.steps == [0, 0] and fitted.verdict == :bands_do_not_add
+  expect fitted.found_setting.steps == [0, 0] and fitted.verdict == :bands_do_not_add
 }
 
 // By the table, 14 steps in all are right at the ceiling. They really give 14.01 dB.
@@ -112,7 +113,7 @@ test "the search isn't wasted if its proposal passes the ceiling by a rounding e
     with OldModule = OddModule { resonance: 0.01 } {
   curve = [pitch_at(1000, 14, ceiling_db: 14)]
   fitted = fit(Device { bands: [band_at(500), band_at(1000)], curve }, plenty)
-  expect fitted.joint.response == [13.01] and fitted.verdict == :bands_do_not_add
+  expect fitted.found_setting.response == [13.01] and fitted.verdict == :bands_do_not_add
 }
 
 // Puts the target and the ceiling where the bands' own gains add up to for these steps.
@@ -140,7 +141,7 @@ test "a module that rounds differently costs no more than its rounding" (sketch:
   lower_curve = device.curve.map(pitch => Pitch { ..pitch, ceiling_db: pitch.ceiling_db - slack })
   best = plain_best_score(Device { ..device, curve: lower_curve }) else return
 
-  score = plain_score(device, fit(device, plenty).joint.steps) else panic("it whistles")
+  score = plain_score(device, fit(device, plenty).found_setting.steps) else panic("it whistles")
   expect score.worst <= best.worst + slack
 }
 
@@ -149,28 +150,28 @@ test "the search isn't wasted if its proposal misses a tolerance by a rounding e
     with OldModule = OddModule { resonance: 0.01, old_steps: [4, 0] } {
   curve = [pitch_at(500, 20), pitch_at(1000, 4, tolerance_db: 4)]
   fitted = fit(Device { bands: [band_at(500, 0, 4), band_at(1000, 0, 4)], curve }, plenty)
-  expect fitted.joint.response == [7.01, 7.01] and fitted.miss_verdict == :bands_do_not_add
+  expect fitted.found_setting.response == [7.01, 7.01] and fitted.miss_verdict == :bands_do_not_add
 }
 
 test "a proposal that really misses by more is turned down, though its worst error is smaller"
     with OldModule = OddModule { resonance: 3, old_steps: [4, 0] } {
   curve = [pitch_at(500, 20), pitch_at(1000, 4, tolerance_db: 4)]
   fitted = fit(Device { bands: [band_at(500, 0, 4), band_at(1000, 0, 4)], curve }, plenty)
-  expect fitted.joint.steps == [4, 0] and fitted.miss_verdict == :bands_do_not_add
+  expect fitted.found_setting.steps == [4, 0] and fitted.miss_verdict == :bands_do_not_add
 }
 
 test "a proposal that helps less than expected isn't called the best"
     with OldModule = OddModule { resonance: 3 } {
   device = Device { bands: [band_at(500, 0, 4), band_at(1000, 0, 4)], curve: [pitch_at(1000, 8)] }
   fitted = fit(device, plenty)
-  expect fitted.joint.steps == [4, 4] and fitted.verdict == :bands_do_not_add
+  expect fitted.found_setting.steps == [4, 4] and fitted.verdict == :bands_do_not_add
 }
 
 test "nothing is called the best if the old setting showed that the bands don't add"
     with OldModule = OddModule { resonance: 3, old_steps: [1, 1] } {
   curve = [pitch_at(1000, 3, ceiling_db: 4)]
   fitted = fit(Device { bands: [band_at(500, 0, 3), band_at(1000, 0, 3)], curve }, plenty)
-  expect fitted.joint.steps == [3, 0] and fitted.verdict == :bands_do_not_add
+  expect fitted.found_setting.steps == [3, 0] and fitted.verdict == :bands_do_not_add
 }
 
 // The old setting, the start and the proposal all add up. The lowest setting doesn't, and is exact.
@@ -179,7 +180,8 @@ test "nothing is called the best if a setting on the way down showed that the ba
   pitch = pitch_at(1000, 0.5, ceiling_db: 0.5)
   device = Device { bands: [band_at(500, -1, 0), band_at(1000, -1, 2)], curve: [pitch] }
   fitted = fit(device, plenty)
-  expect plain_score(device, [-1, -1])?.worst == 0 and fitted.joint.worst_error(device.curve) == 0.5
+  expect plain_score(device, [-1, -1])?.worst == 0
+    and fitted.found_setting.worst_error(device.curve) == 0.5
   expect fitted.verdict == :bands_do_not_add
 }
 
@@ -228,7 +230,7 @@ test "a fit ends with a safe response or a refusal, however the answers drift" (
       return
     }
 
-    expect fitted.joint.response[0] <= 6
+    expect fitted.found_setting.response[0] <= 6
   }
 }
 
@@ -248,7 +250,7 @@ test "a device at the ends of what the files allow is fitted or refused" (
     expect fit(device, 50) fails NoSafeSetting { is_certain: true, .. }
   } else {
     fitted = fit(device, 50)
-    expect plain_score(device, fitted.joint.steps) is not none
+    expect plain_score(device, fitted.found_setting.steps) is not none
     expect fitted.verdict != :bands_do_not_add
   }
 }
@@ -260,8 +262,8 @@ fn does_as_well_as_blank(device: Device, effort: Effort) -> Bool {
     return true
   }
 
-  to_match = plain_score(device, blank.joint.steps) else panic("it whistles")
-  score = plain_score(device, fit(device, effort).joint.steps) else panic("it whistles")
+  to_match = plain_score(device, blank.found_setting.steps) else panic("it whistles")
+  score = plain_score(device, fit(device, effort).found_setting.steps) else panic("it whistles")
   (score.miss, score.worst) <= (to_match.miss, to_match.worst)
 }
 
@@ -302,5 +304,5 @@ test "tolerances never make an unsettled fit worse, with a module whose bands ar
 test "a setting with no error is called the least possible, whichever search found it" (seed: u64) {
   device = crowded_device(seed)
   fitted = fit(device, each(1, 1000, 10_000))
-  if fitted.joint.worst_error(device.curve) == 0 { expect fitted.verdict == :best_possible }
+  if fitted.found_setting.worst_error(device.curve) == 0 { expect fitted.verdict == :best_possible }
 }

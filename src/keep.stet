@@ -7,30 +7,31 @@ import ./trial { misses_by_at_most, under_ceiling, within_ranges }
 pub type Allowance = Decibels where 0 <= it <= 200, "must be from 0 to 200 dB"
 
 // The old module ignores the ceiling, so its setting may owe its small error to being unsafe.
-fn can_keep_old(device: Device, found: Fit, allowance: Allowance) -> Bool {
-  found.by_band.is_safe(device)
-    and found.by_band.worst_miss(device.curve) <= found.joint.worst_miss(device.curve)
-    and found.by_band.worst_error(device.curve) <= found.joint.worst_error(device.curve) + allowance
+fn can_keep_old(device: Device, fitted: Fit, allowance: Allowance) -> Bool {
+  fitted.old_setting.is_safe(device)
+    and fitted.old_setting.worst_miss(device.curve) <= fitted.found_setting.worst_miss(device.curve)
+    and fitted.old_setting.worst_error(device.curve)
+      <= fitted.found_setting.worst_error(device.curve) + allowance
 }
 
 // Chooses between the old setting and the one that the search found.
-pub fn choose(device: Device, take found: Fit, keep_within: Allowance?) -> Fit {
+pub fn choose(device: Device, take fitted: Fit, keep_within: Allowance?) -> Fit {
   // Both settings and both verdicts are as the search left them.
-  claim result == Fit { ..found, is_old_kept: result.is_old_kept }
+  claim result == Fit { ..fitted, is_old_kept: result.is_old_kept }
 
   // The old setting is kept just when that's asked for, and it's safe and near enough.
   claim result.is_old_kept
     == (keep_within is some(allowed)
-      and within_ranges(device.bands, found.by_band.steps)
-      and under_ceiling(device.curve, found.by_band.response)
+      and within_ranges(device.bands, fitted.old_setting.steps)
+      and under_ceiling(device.curve, fitted.old_setting.response)
       and misses_by_at_most(
         device.curve,
-        found.by_band.response,
-        found.joint.worst_miss(device.curve).units,
+        fitted.old_setting.response,
+        fitted.found_setting.worst_miss(device.curve).units,
       )
-      and found.by_band.worst_error(device.curve).units
-        <= found.joint.worst_error(device.curve).units + allowed.units)
+      and fitted.old_setting.worst_error(device.curve).units
+        <= fitted.found_setting.worst_error(device.curve).units + allowed.units)
 
-  is_old_kept = keep_within is some(allowance) and can_keep_old(device, found, allowance)
-  Fit { ..found, is_old_kept }
+  is_old_kept = keep_within is some(allowance) and can_keep_old(device, fitted, allowance)
+  Fit { ..fitted, is_old_kept }
 }

@@ -24,8 +24,8 @@ claim before io.write_stdout(output) {
       or any keep.choose(device, _, _) returned fitted { output == report.render(device, fitted) })
 }
 
-claim before keep.choose(device, found, _) {
-  any fit.fit(searched, _) returned fitted { searched == device and fitted == found }
+claim before keep.choose(device, offered, _) {
+  any fit.fit(searched, _) returned fitted { searched == device and fitted == offered }
 }
 
 // That fit is of the device in the files.
@@ -114,11 +114,11 @@ fn run(options: Options) -> Bool {
 
   // It misses by no more than a safe old setting, and its error is no worse than a valid one's.
   claim before report.render(shown, printed) {
-    if within_ranges(shown.bands, printed.by_band.steps)
-        and under_ceiling(shown.curve, printed.by_band.response) {
-      printed.chosen().worst_miss(shown.curve) <= printed.by_band.worst_miss(shown.curve)
-        and if misses_by_at_most(shown.curve, printed.by_band.response, 0) {
-          printed.chosen().worst_error(shown.curve) <= printed.by_band.worst_error(shown.curve)
+    if within_ranges(shown.bands, printed.old_setting.steps)
+        and under_ceiling(shown.curve, printed.old_setting.response) {
+      printed.chosen().worst_miss(shown.curve) <= printed.old_setting.worst_miss(shown.curve)
+        and if misses_by_at_most(shown.curve, printed.old_setting.response, 0) {
+          printed.chosen().worst_error(shown.curve) <= printed.old_setting.worst_error(shown.curve)
         }
     }
   }
@@ -126,15 +126,15 @@ fn run(options: Options) -> Bool {
   // It's the search's own without --keep-within, and otherwise no worse than that allows.
   claim before keep.choose(_, _, keep_within) { keep_within == options.keep_within }
   claim before report.render(shown, printed) {
-    any fit.fit(searched, effort) returned found {
+    any fit.fit(searched, effort) returned fitted {
       searched == shown
         and effort == options.effort
         and if options.keep_within is some(allowance) {
-          printed.chosen().worst_miss(shown.curve) <= found.joint.worst_miss(shown.curve)
+          printed.chosen().worst_miss(shown.curve) <= fitted.found_setting.worst_miss(shown.curve)
             and printed.chosen().worst_error(shown.curve).units
-              <= found.joint.worst_error(shown.curve).units + allowance.units
+              <= fitted.found_setting.worst_error(shown.curve).units + allowance.units
         } else {
-          printed.chosen() == found.joint
+          printed.chosen() == fitted.found_setting
         }
     }
   }

@@ -73,7 +73,7 @@ fn error_cell(error: Decibels?) -> Text {
 fn settings_table(device: Device, fitted: Fit) -> Text {
   claim any unicode.format_table(rows, _) returned text {
     text == result and rows.size == 1 + device.bands.size and every i, band in device.bands {
-      fitted.by_band.steps.get(i) is some(old_step)
+      fitted.old_setting.steps.get(i) is some(old_step)
         and fitted.chosen().steps.get(i) is some(new_step)
         and shows_band(rows[1 + i], band, old_step, new_step)
     }
@@ -82,7 +82,7 @@ fn settings_table(device: Device, fitted: Fit) -> Text {
   var rows: List<List<Text>> = [["band", "center Hz", "dB/step", "range", "old step", "new step"]]
   for i, band in device.bands {
     invariant rows.size == 1 + i
-      and i <= fitted.by_band.steps.size
+      and i <= fitted.old_setting.steps.size
       and i <= fitted.chosen().steps.size
 
     rows.push([
@@ -90,7 +90,7 @@ fn settings_table(device: Device, fitted: Fit) -> Text {
       hertz(band.center_hz),
       "{band.step_db}",
       "{band.min_step} to {band.max_step}",
-      "{fitted.by_band.steps[i]}",
+      "{fitted.old_setting.steps[i]}",
       "{fitted.chosen().steps[i]}",
     ])
   }
@@ -104,27 +104,28 @@ fn add_remark(edit remarks: Text, remark: Str) {
 }
 
 fn remarks_at(curve: [Pitch], fitted: Fit, at: Size) -> Text {
-  require fitted.by_band.response.size == curve.size,
+  require fitted.old_setting.response.size == curve.size,
     fitted.chosen().response.size == curve.size,
     at < curve.size
-  claim result == remarks_text(curve[at], fitted.by_band.response[at], fitted.chosen().response[at])
+  claim result
+    == remarks_text(curve[at], fitted.old_setting.response[at], fitted.chosen().response[at])
 
   var remarks = ""
-  if fitted.by_band.whistles_at(curve, at) { add_remark(edit remarks, "old whistles") }
-  if fitted.by_band.miss_at(curve, at) > 0 { add_remark(edit remarks, "old misses") }
+  if fitted.old_setting.whistles_at(curve, at) { add_remark(edit remarks, "old whistles") }
+  if fitted.old_setting.miss_at(curve, at) > 0 { add_remark(edit remarks, "old misses") }
   if fitted.chosen().miss_at(curve, at) > 0 { add_remark(edit remarks, "new misses") }
   remarks
 }
 
 fn pitch_row(curve: [Pitch], fitted: Fit, at: Size, has_tolerances: Bool) -> List<Text> {
-  require fitted.by_band.response.size == curve.size,
+  require fitted.old_setting.response.size == curve.size,
     fitted.chosen().response.size == curve.size,
     at < curve.size
   claim shows_pitch(
     result,
     curve[at],
     has_tolerances,
-    fitted.by_band.response[at],
+    fitted.old_setting.response[at],
     fitted.chosen().response[at],
   )
 
@@ -133,8 +134,8 @@ fn pitch_row(curve: [Pitch], fitted: Fit, at: Size, has_tolerances: Bool) -> Lis
   if has_tolerances { row.push(level_cell(pitch.tolerance_db)) }
   row += [
     "{pitch.ceiling_db}",
-    "{fitted.by_band.response[at]}",
-    error_cell(fitted.by_band.error_at(curve, at)),
+    "{fitted.old_setting.response[at]}",
+    error_cell(fitted.old_setting.error_at(curve, at)),
     "{fitted.chosen().response[at]}",
     error_cell(fitted.chosen().error_at(curve, at)),
   ]
@@ -147,7 +148,7 @@ fn pitch_row(curve: [Pitch], fitted: Fit, at: Size, has_tolerances: Bool) -> Lis
 fn errors_table(device: Device, fitted: Fit) -> Text {
   claim any unicode.format_table(rows, _) returned text {
     text == result and rows.size == 1 + device.curve.size and every at, pitch in device.curve {
-      fitted.by_band.response.get(at) is some(old_gain)
+      fitted.old_setting.response.get(at) is some(old_gain)
         and fitted.chosen().response.get(at) is some(new_gain)
         and shows_pitch(rows[1 + at], pitch, device.has_tolerances(), old_gain, new_gain)
     }
@@ -161,14 +162,14 @@ fn errors_table(device: Device, fitted: Fit) -> Text {
   var rows: List<List<Text>> = [headings]
   for at in 0..device.curve.size {
     invariant rows.size == 1 + at
-      and at <= fitted.by_band.response.size
+      and at <= fitted.old_setting.response.size
       and at <= fitted.chosen().response.size
     invariant every k in 0..at {
       shows_pitch(
         rows[1 + k],
         device.curve[k],
         has_tolerances,
-        fitted.by_band.response[k],
+        fitted.old_setting.response[k],
         fitted.chosen().response[k],
       )
     }
@@ -228,18 +229,18 @@ fn describe_error_verdict(device: Device, verdict: Verdict) -> Str {
 
 // The search's verdict isn't about a kept old setting, whose worst error may be larger.
 fn new_error_remark(device: Device, fitted: Fit) -> Text {
-  claim if result.contains("old setting kept") { fitted.chosen().steps == fitted.by_band.steps }
+  claim if result.contains("old setting kept") { fitted.chosen().steps == fitted.old_setting.steps }
   claim if fitted.is_old_kept {
     result
       == "old setting kept: the search found "
-        + level_text(fitted.joint.worst_error(device.curve).units)
+        + level_text(fitted.found_setting.worst_error(device.curve).units)
         + " dB"
   } else {
     result == describe_error_verdict(device, fitted.verdict)
   }
 
   if fitted.is_old_kept {
-    "old setting kept: the search found {fitted.joint.worst_error(device.curve)} dB"
+    "old setting kept: the search found {fitted.found_setting.worst_error(device.curve)} dB"
   } else {
     describe_error_verdict(device, fitted.verdict)
   }
@@ -270,13 +271,13 @@ fn tolerances_line(device: Device, fitted: Fit) -> Text {
 
 fn summary(device: Device, fitted: Fit) -> Text {
   // Each line has its own setting's worst error, which `worst_error` claims is the furthest off.
-  spec old_worst = level_text(fitted.by_band.worst_error(device.curve).units)
+  spec old_worst = level_text(fitted.old_setting.worst_error(device.curve).units)
   spec new_worst = level_text(fitted.chosen().worst_error(device.curve).units)
   claim result
     == "Old worst error: "
       + old_worst
       + " dB"
-      + describe_flaw(device, fitted.by_band)
+      + describe_flaw(device, fitted.old_setting)
       + "\nNew worst error: "
       + new_worst
       + " dB ("
@@ -284,9 +285,9 @@ fn summary(device: Device, fitted: Fit) -> Text {
       + ")\n"
       + tolerances_line(device, fitted)
 
-  flaw = describe_flaw(device, fitted.by_band)
+  flaw = describe_flaw(device, fitted.old_setting)
   remark = new_error_remark(device, fitted)
-  "Old worst error: {fitted.by_band.worst_error(device.curve)} dB{flaw}\n"
+  "Old worst error: {fitted.old_setting.worst_error(device.curve)} dB{flaw}\n"
     + "New worst error: {fitted.chosen().worst_error(device.curve)} dB ({remark})\n"
     + tolerances_line(device, fitted)
 }
