@@ -26,7 +26,7 @@ pub spec fn Bounds.admits(self, gains: Gains, steps: [Step]) -> Bool {
 
 // The setting stays under the ceiling, and keeps to `max_miss` and to any `max_error`.
 pub spec fn is_good(gains: Gains, steps: [Step], max_miss: Int, max_error: Int?) -> Bool {
-  gains.is_safe(steps)
+  gains.is_under_ceiling(steps)
     and gains.misses_by_at_most(steps, max_miss)
     and if max_error is some(limit) { gains.is_within(steps, limit) }
 }

@@ -62,7 +62,7 @@ pub spec fn Gains.error(self, steps: [Step], at: Int) -> Int {
 }
 
 // By the table, the setting is under the ceiling at every pitch.
-pub spec fn Gains.is_safe(self, steps: [Step]) -> Bool {
+pub spec fn Gains.is_under_ceiling(self, steps: [Step]) -> Bool {
   every at in 0..@base_errors.size { @error(steps, at) <= @ceiling_errors[at] }
 }
 

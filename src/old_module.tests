@@ -95,7 +95,7 @@ fn plain_adjust(bands: [Band], curve: [Pitch]) -> List<Step> {
       for step in band.min_step..=band.max_step {
         var tried = steps
         tried[i] = step
-        if miss(bands, tried, nearest) < miss(bands, steps, nearest) { steps = tried }
+        if error_size(bands, tried, nearest) < error_size(bands, steps, nearest) { steps = tried }
       }
     }
   }
@@ -103,7 +103,7 @@ fn plain_adjust(bands: [Band], curve: [Pitch]) -> List<Step> {
   steps
 }
 
-fn miss(bands: [Band], steps: [Step], pitch: Pitch) -> Decibels {
+fn error_size(bands: [Band], steps: [Step], pitch: Pitch) -> Decibels {
   target = pitch.target_db else panic("it's only given pitches with a target")
   (OldModule.response(bands, steps, [pitch])[0] - target).abs()
 }

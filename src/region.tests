@@ -32,9 +32,9 @@ test "narrowing keeps every setting that's good enough" (sketch: Sketch) {
   gains = Gains.measure(device)
   for steps in every_setting(device.bands) {
     errors = gains.errors(steps)
-    var is_safe = true, miss = 0, worst = 0, squares = i128(0)
+    var is_under_ceiling = true, miss = 0, worst = 0, squares = i128(0)
     for at, error in errors {
-      is_safe = is_safe and error <= gains.ceiling_errors[at]
+      is_under_ceiling = is_under_ceiling and error <= gains.ceiling_errors[at]
       if device.curve[at].target_db is none { continue }
       if device.curve[at].tolerance_db is some(tolerance) {
         miss = max(miss, error.abs() - tolerance.units)
@@ -46,13 +46,13 @@ test "narrowing keeps every setting that's good enough" (sketch: Sketch) {
 
     var alone = Region.of(gains, steps), region = whole_range(device, gains)
     expect alone.best_case(gains) == Score { miss, worst, squares }
-    expect alone.narrow(gains, Bounds.of(gains, miss, worst)) == is_safe
+    expect alone.narrow(gains, Bounds.of(gains, miss, worst)) == is_under_ceiling
     expect not alone.narrow(gains, Bounds.of(gains, miss, worst - 1))
     if miss > 0 {
       expect not alone.narrow(gains, Bounds.of(gains, miss - 1, none))
     }
 
-    if is_safe {
+    if is_under_ceiling {
       expect region.narrow(gains, Bounds.of(gains, miss, worst)) and region.has(steps)
       expect region.best_case(gains) <= alone.best_case(gains)
     }

@@ -12,8 +12,9 @@ const max_neighbors = 8
 // regions are left. On trial devices, this did far more than a cleverer choice of band to halve.
 const tolerance_effort_factor = 5
 
-// How many regions each stage of the search may examine. It's a count and not a time, so that the
-// same files always give the same answer.
+// How many regions each stage of the search may examine, except that a stage which rules out the
+// other settings may get `tolerance_effort_factor` times as many (see `effort_to_settle`). It's a
+// count and not a time, so that the same files always give the same answer.
 pub type Effort = Int where it >= 1, "must be at least 1"
 
 // `has_least_miss` says that every setting with a smaller worst miss was ruled out. `is_best` says
@@ -61,13 +62,14 @@ spec fn Goal.is_reached(self, gains: Gains, steps: [Step], to_beat: Score) -> Bo
     }
 }
 
-// The bounds admit every setting that would reach the goal, and only safe ones. Unless the goal is
-// a smaller miss, they admit none with a larger worst error.
+// The bounds admit every setting that would reach the goal, and only those under the ceiling.
+// Unless the goal is a smaller miss, they admit none with a larger worst error.
 spec fn Goal.is_served_by(self, gains: Gains, bounds: Bounds, to_beat: Score) -> Bool {
   bounds.loudest.size == gains.base_errors.size and every steps: List<Step> {
     (if @is_reached(gains, steps, to_beat) { bounds.admits(gains, steps) })
       and if bounds.admits(gains, steps) {
-        gains.is_safe(steps) and (self is :smaller_miss or gains.is_within(steps, to_beat.worst))
+        gains.is_under_ceiling(steps)
+          and (self is :smaller_miss or gains.is_within(steps, to_beat.worst))
       }
   }
 }
@@ -134,7 +136,7 @@ fn push_halves(edit pending: List<Branch>, gains: Gains, region: Region, band: S
 fn Search.explore(edit self, gains: Gains, first: Size, end: Size, goal: Goal) -> Bool {
   proved require @matches(gains), end <= @steps.size
   claim @matches(gains) and is_no_worse(@score, old @score)
-  claim (@steps == old @steps and @score == old @score) or gains.is_safe(@steps)
+  claim (@steps == old @steps and @score == old @score) or gains.is_under_ceiling(@steps)
   claim if result and first == 0 and end == @steps.size {
     every rival: List<Step> { not goal.is_reached(gains, rival, @score) }
   }
@@ -188,7 +190,7 @@ fn Search.explore(edit self, gains: Gains, first: Size, end: Size, goal: Goal) -
 fn Search.adjust_neighbors(edit self, gains: Gains) {
   proved require @matches(gains)
   claim @matches(gains) and is_no_worse(@score, old @score)
-  claim (@steps == old @steps and @score == old @score) or gains.is_safe(@steps)
+  claim (@steps == old @steps and @score == old @score) or gains.is_under_ceiling(@steps)
 
   for width in 1..=min(max_neighbors, gains.band_count()) {
     while @effort_left > 0 {
@@ -218,7 +220,7 @@ fn effort_to_settle(gains: Gains, effort: Effort) -> Int {
 fn Search.explore_all(edit self, gains: Gains, goal: Goal, effort: Effort) -> Bool {
   proved require @matches(gains)
   claim @matches(gains) and is_no_worse(@score, old @score)
-  claim (@steps == old @steps and @score == old @score) or gains.is_safe(@steps)
+  claim (@steps == old @steps and @score == old @score) or gains.is_under_ceiling(@steps)
   claim if result and (goal is :smaller_miss or @score.miss == old @score.miss) {
     every rival: List<Step> { not goal.is_reached(gains, rival, @score) }
   }
@@ -236,23 +238,25 @@ fn Search.explore_all(edit self, gains: Gains, goal: Goal, effort: Effort) -> Bo
   is_settled
 }
 
-// `start` has to be in range and under the ceiling.
+// `start` has to be safe.
 pub fn improve(gains: Gains, start: [Step], effort: Effort) -> Proposal {
   proved require gains.allows(start)
 
-  // By the table, the proposal is in range, safe if `start` is, and no worse.
+  // By the table, the proposal is in range, under the ceiling if `start` is, and no worse.
   claim gains.allows(result.steps)
-  claim if gains.is_safe(start) { gains.is_safe(result.steps) }
+  claim if gains.is_under_ceiling(start) { gains.is_under_ceiling(result.steps) }
   claim every miss: Int, worst: Int {
     if gains.does_as_well_as(start, miss, worst) {
       gains.does_as_well_as(result.steps, miss, worst)
     }
   }
 
-  // If it's said to miss least, or called the best, no other safe setting in range does better.
+  // If it's said to miss least, or called the best, no other safe setting does better.
   claim if result.has_least_miss {
     every rival: List<Step>, miss: Int {
-      if gains.allows(rival) and gains.is_safe(rival) and gains.misses_by_at_most(rival, miss) {
+      if gains.allows(rival)
+          and gains.is_under_ceiling(rival)
+          and gains.misses_by_at_most(rival, miss) {
         gains.misses_by_at_most(result.steps, miss)
       }
     }
@@ -262,7 +266,7 @@ pub fn improve(gains: Gains, start: [Step], effort: Effort) -> Proposal {
   claim if result.is_best {
     every rival: List<Step>, miss: Int, worst: Int {
       if gains.allows(rival)
-          and gains.is_safe(rival)
+          and gains.is_under_ceiling(rival)
           and gains.does_as_well_as(rival, miss, worst) {
         gains.does_as_well_as(result.steps, miss, worst)
       }

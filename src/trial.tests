@@ -16,7 +16,7 @@ test "a response may touch the ceiling, but not pass it" {
   expect Trial.run(example, [7]).first_whistle(example.curve) == 1
 }
 
-test "a step outside its control's range isn't valid" {
+test "a step outside its control's range isn't safe" {
   expect Trial.run(example, [-8]).is_safe(example)
   expect not Trial.run(example, [-9]).is_safe(example)
   expect not Trial.run(example, [9]).is_in_range(example.bands)

@@ -7,7 +7,7 @@ proof fn table_agrees(device: Device, gains: Gains) {
   claim every steps: List<Step> { gains.allows(steps) == within_ranges(device.bands, steps) }
   claim every steps: List<Step>, response: List<Response> {
     if is_sum(device.curve, gains, steps, response) {
-      gains.is_safe(steps) == under_ceiling(device.curve, response)
+      gains.is_under_ceiling(steps) == under_ceiling(device.curve, response)
     }
   }
 
