@@ -17,18 +17,7 @@ pub type Verdict =
 
 // `miss_verdict` is about the found setting's worst miss alone, and `verdict` about its worst miss
 // and then its worst error.
-pub data Fit {
-  old_setting: Trial,
-  found_setting: Trial,
-  verdict: Verdict,
-  miss_verdict: Verdict,
-  is_old_kept: Bool = false,
-}
-
-// The setting that's printed as the new one.
-pub fn Fit.chosen(self) -> read Trial {
-  if @is_old_kept { @old_setting } else { @found_setting }
-}
+pub data Fit { old_setting: Trial, found_setting: Trial, verdict: Verdict, miss_verdict: Verdict }
 
 // The response at this pitch is above the ceiling with every control at its lowest. That only
 // makes it certain for the other settings if the bands' gains were seen to add.

@@ -1,10 +1,17 @@
 // Keeps the old setting when the search gained too little to be worth dialing in.
 import ./device { Decibels, Device }
 import ./fit { Fit }
-import ./trial { misses_by_at_most, under_ceiling, within_ranges }
+import ./trial { Trial, misses_by_at_most, under_ceiling, within_ranges }
 
 // How much worst error may be given up to keep the old setting.
 pub type Allowance = Decibels where 0 <= it <= 200, "must be from 0 to 200 dB"
+
+// What's printed: a fit, and which of its two settings is the new one.
+pub data Choice { fitted: Fit, is_old_kept: Bool }
+
+pub fn Choice.new_setting(self) -> read Trial {
+  if @is_old_kept { @fitted.old_setting } else { @fitted.found_setting }
+}
 
 // The old module ignores the ceiling, so its setting may owe its small error to being unsafe.
 fn can_keep_old(device: Device, fitted: Fit, allowance: Allowance) -> Bool {
@@ -15,9 +22,9 @@ fn can_keep_old(device: Device, fitted: Fit, allowance: Allowance) -> Bool {
 }
 
 // Chooses between the old setting and the one that the search found.
-pub fn choose(device: Device, take fitted: Fit, keep_within: Allowance?) -> Fit {
+pub fn choose(device: Device, take fitted: Fit, keep_within: Allowance?) -> Choice {
   // Both settings and both verdicts are as the search left them.
-  claim result == Fit { ..fitted, is_old_kept: result.is_old_kept }
+  claim result.fitted == fitted
 
   // The old setting is kept just when that's asked for, and it's safe and near enough.
   claim result.is_old_kept
@@ -33,5 +40,5 @@ pub fn choose(device: Device, take fitted: Fit, keep_within: Allowance?) -> Fit 
         <= fitted.found_setting.worst_error(device.curve).units + allowed.units)
 
   is_old_kept = keep_within is some(allowance) and can_keep_old(device, fitted, allowance)
-  Fit { ..fitted, is_old_kept }
+  Choice { fitted, is_old_kept }
 }

@@ -21,7 +21,7 @@ claim before cli.report(stop) { stop.reason != :help }
 claim before io.write_stdout(output) {
   io.write_stdout never called
     and (cli.read<Options> failed cli.Error { reason: :help, .. }
-      or any keep.choose(device, _, _) returned fitted { output == report.render(device, fitted) })
+      or any keep.choose(device, _, _) returned choice { output == report.render(device, choice) })
 }
 
 claim before keep.choose(device, offered, _) {
@@ -107,34 +107,37 @@ fn run(options: Options) -> Bool {
     == (fit.fit failed fit.NoSafeSetting { is_certain: true, .. })
 
   // Whichever setting is printed as the new one can be dialed in, and doesn't whistle.
-  claim before report.render(shown, printed) {
-    within_ranges(shown.bands, printed.chosen().steps)
-      and under_ceiling(shown.curve, printed.chosen().response)
+  claim before report.render(shown, choice) {
+    within_ranges(shown.bands, choice.new_setting().steps)
+      and under_ceiling(shown.curve, choice.new_setting().response)
   }
 
   // It misses by no more than a safe old setting, and its error is no worse than a valid one's.
-  claim before report.render(shown, printed) {
-    if within_ranges(shown.bands, printed.old_setting.steps)
-        and under_ceiling(shown.curve, printed.old_setting.response) {
-      printed.chosen().worst_miss(shown.curve) <= printed.old_setting.worst_miss(shown.curve)
-        and if misses_by_at_most(shown.curve, printed.old_setting.response, 0) {
-          printed.chosen().worst_error(shown.curve) <= printed.old_setting.worst_error(shown.curve)
+  claim before report.render(shown, choice) {
+    if within_ranges(shown.bands, choice.fitted.old_setting.steps)
+        and under_ceiling(shown.curve, choice.fitted.old_setting.response) {
+      choice.new_setting().worst_miss(shown.curve)
+          <= choice.fitted.old_setting.worst_miss(shown.curve)
+        and if misses_by_at_most(shown.curve, choice.fitted.old_setting.response, 0) {
+          choice.new_setting().worst_error(shown.curve)
+            <= choice.fitted.old_setting.worst_error(shown.curve)
         }
     }
   }
 
   // It's the search's own without --keep-within, and otherwise no worse than that allows.
   claim before keep.choose(_, _, keep_within) { keep_within == options.keep_within }
-  claim before report.render(shown, printed) {
+  claim before report.render(shown, choice) {
     any fit.fit(searched, effort) returned fitted {
       searched == shown
         and effort == options.effort
         and if options.keep_within is some(allowance) {
-          printed.chosen().worst_miss(shown.curve) <= fitted.found_setting.worst_miss(shown.curve)
-            and printed.chosen().worst_error(shown.curve).units
+          choice.new_setting().worst_miss(shown.curve)
+              <= fitted.found_setting.worst_miss(shown.curve)
+            and choice.new_setting().worst_error(shown.curve).units
               <= fitted.found_setting.worst_error(shown.curve).units + allowance.units
         } else {
-          printed.chosen() == fitted.found_setting
+          choice.new_setting() == fitted.found_setting
         }
     }
   }
@@ -144,9 +147,9 @@ fn run(options: Options) -> Bool {
     curve: read_file(options.curve, input.read_curve),
   }
 
-  fitted = keep.choose(device, fit_device(device, options.effort), options.keep_within)
-  print(report.render(device, fitted))
-  fitted.chosen().worst_miss(device.curve) == 0
+  choice = keep.choose(device, fit_device(device, options.effort), options.keep_within)
+  print(report.render(device, choice))
+  choice.new_setting().worst_miss(device.curve) == 0
 }
 
 fn main() -> u8 {
@@ -155,9 +158,10 @@ fn main() -> u8 {
 
   // Once a setting is chosen, the exit code is 0 or 5 just when its report was written, and 0 just
   // when it also meets every tolerance.
-  claim every keep.choose(device, _, _) returned fitted {
+  claim every keep.choose(device, _, _) returned choice {
     if io.write_stdout returned _ {
-      result == if misses_by_at_most(device.curve, fitted.chosen().response, 0) { 0 } else { 5 }
+      result
+        == if misses_by_at_most(device.curve, choice.new_setting().response, 0) { 0 } else { 5 }
     } else {
       result == 3
     }

@@ -1,7 +1,8 @@
 // Lays out what the command prints.
 import unicode
 import ./device { Band, Decibels, Device, Hertz, Pitch, Step }
-import ./fit { Fit, Verdict }
+import ./fit { Verdict }
+import ./keep { Choice }
 import ./old_module { Response }
 import ./trial { Trial, misses_by_at_most, misses_by_more, under_ceiling, within_ranges }
 
@@ -70,28 +71,26 @@ fn error_cell(error: Decibels?) -> Text {
   if error is some(known) and known > 0 { "+{known}" } else { level_cell(error) }
 }
 
-fn settings_table(device: Device, fitted: Fit) -> Text {
+fn settings_table(device: Device, old_setting: Trial, new_setting: Trial) -> Text {
   claim any unicode.format_table(rows, _) returned text {
     text == result and rows.size == 1 + device.bands.size and every i, band in device.bands {
-      fitted.old_setting.steps.get(i) is some(old_step)
-        and fitted.chosen().steps.get(i) is some(new_step)
+      old_setting.steps.get(i) is some(old_step)
+        and new_setting.steps.get(i) is some(new_step)
         and shows_band(rows[1 + i], band, old_step, new_step)
     }
   }
 
   var rows: List<List<Text>> = [["band", "center Hz", "dB/step", "range", "old step", "new step"]]
   for i, band in device.bands {
-    invariant rows.size == 1 + i
-      and i <= fitted.old_setting.steps.size
-      and i <= fitted.chosen().steps.size
+    invariant rows.size == 1 + i and i <= old_setting.steps.size and i <= new_setting.steps.size
 
     rows.push([
       band.name,
       hertz(band.center_hz),
       "{band.step_db}",
       "{band.min_step} to {band.max_step}",
-      "{fitted.old_setting.steps[i]}",
-      "{fitted.chosen().steps[i]}",
+      "{old_setting.steps[i]}",
+      "{new_setting.steps[i]}",
     ])
   }
 
@@ -103,30 +102,35 @@ fn add_remark(edit remarks: Text, remark: Str) {
   remarks.add(remark)
 }
 
-fn remarks_at(curve: [Pitch], fitted: Fit, at: Size) -> Text {
-  require fitted.old_setting.response.size == curve.size,
-    fitted.chosen().response.size == curve.size,
+fn remarks_at(curve: [Pitch], old_setting: Trial, new_setting: Trial, at: Size) -> Text {
+  require old_setting.response.size == curve.size,
+    new_setting.response.size == curve.size,
     at < curve.size
-  claim result
-    == remarks_text(curve[at], fitted.old_setting.response[at], fitted.chosen().response[at])
+  claim result == remarks_text(curve[at], old_setting.response[at], new_setting.response[at])
 
   var remarks = ""
-  if fitted.old_setting.whistles_at(curve, at) { add_remark(edit remarks, "old whistles") }
-  if fitted.old_setting.miss_at(curve, at) > 0 { add_remark(edit remarks, "old misses") }
-  if fitted.chosen().miss_at(curve, at) > 0 { add_remark(edit remarks, "new misses") }
+  if old_setting.whistles_at(curve, at) { add_remark(edit remarks, "old whistles") }
+  if old_setting.miss_at(curve, at) > 0 { add_remark(edit remarks, "old misses") }
+  if new_setting.miss_at(curve, at) > 0 { add_remark(edit remarks, "new misses") }
   remarks
 }
 
-fn pitch_row(curve: [Pitch], fitted: Fit, at: Size, has_tolerances: Bool) -> List<Text> {
-  require fitted.old_setting.response.size == curve.size,
-    fitted.chosen().response.size == curve.size,
+fn pitch_row(
+  curve: [Pitch],
+  old_setting: Trial,
+  new_setting: Trial,
+  at: Size,
+  has_tolerances: Bool,
+) -> List<Text> {
+  require old_setting.response.size == curve.size,
+    new_setting.response.size == curve.size,
     at < curve.size
   claim shows_pitch(
     result,
     curve[at],
     has_tolerances,
-    fitted.old_setting.response[at],
-    fitted.chosen().response[at],
+    old_setting.response[at],
+    new_setting.response[at],
   )
 
   pitch = curve[at]
@@ -134,22 +138,22 @@ fn pitch_row(curve: [Pitch], fitted: Fit, at: Size, has_tolerances: Bool) -> Lis
   if has_tolerances { row.push(level_cell(pitch.tolerance_db)) }
   row += [
     "{pitch.ceiling_db}",
-    "{fitted.old_setting.response[at]}",
-    error_cell(fitted.old_setting.error_at(curve, at)),
-    "{fitted.chosen().response[at]}",
-    error_cell(fitted.chosen().error_at(curve, at)),
+    "{old_setting.response[at]}",
+    error_cell(old_setting.error_at(curve, at)),
+    "{new_setting.response[at]}",
+    error_cell(new_setting.error_at(curve, at)),
   ]
 
-  remarks = remarks_at(curve, fitted, at)
+  remarks = remarks_at(curve, old_setting, new_setting, at)
   if not remarks.is_empty() { row.push(remarks) }
   row
 }
 
-fn errors_table(device: Device, fitted: Fit) -> Text {
+fn errors_table(device: Device, old_setting: Trial, new_setting: Trial) -> Text {
   claim any unicode.format_table(rows, _) returned text {
     text == result and rows.size == 1 + device.curve.size and every at, pitch in device.curve {
-      fitted.old_setting.response.get(at) is some(old_gain)
-        and fitted.chosen().response.get(at) is some(new_gain)
+      old_setting.response.get(at) is some(old_gain)
+        and new_setting.response.get(at) is some(new_gain)
         and shows_pitch(rows[1 + at], pitch, device.has_tolerances(), old_gain, new_gain)
     }
   }
@@ -162,19 +166,19 @@ fn errors_table(device: Device, fitted: Fit) -> Text {
   var rows: List<List<Text>> = [headings]
   for at in 0..device.curve.size {
     invariant rows.size == 1 + at
-      and at <= fitted.old_setting.response.size
-      and at <= fitted.chosen().response.size
+      and at <= old_setting.response.size
+      and at <= new_setting.response.size
     invariant every k in 0..at {
       shows_pitch(
         rows[1 + k],
         device.curve[k],
         has_tolerances,
-        fitted.old_setting.response[k],
-        fitted.chosen().response[k],
+        old_setting.response[k],
+        new_setting.response[k],
       )
     }
 
-    rows.push(pitch_row(device.curve, fitted, at, has_tolerances))
+    rows.push(pitch_row(device.curve, old_setting, new_setting, at, has_tolerances))
   }
 
   unicode.format_table(rows, List.filled(headings.size, unicode.Align.right))
@@ -228,40 +232,44 @@ fn describe_error_verdict(device: Device, verdict: Verdict) -> Str {
 }
 
 // The search's verdict isn't about a kept old setting, whose worst error may be larger.
-fn new_error_remark(device: Device, fitted: Fit) -> Text {
-  claim if result.contains("old setting kept") { fitted.chosen().steps == fitted.old_setting.steps }
-  claim if fitted.is_old_kept {
-    result
-      == "old setting kept: the search found "
-        + level_text(fitted.found_setting.worst_error(device.curve).units)
-        + " dB"
-  } else {
-    result == describe_error_verdict(device, fitted.verdict)
+fn new_error_remark(device: Device, choice: Choice) -> Text {
+  claim if result.contains("old setting kept") {
+    choice.new_setting().steps == choice.fitted.old_setting.steps
   }
 
-  if fitted.is_old_kept {
-    "old setting kept: the search found {fitted.found_setting.worst_error(device.curve)} dB"
+  claim if choice.is_old_kept {
+    result
+      == "old setting kept: the search found "
+        + level_text(choice.fitted.found_setting.worst_error(device.curve).units)
+        + " dB"
   } else {
-    describe_error_verdict(device, fitted.verdict)
+    result == describe_error_verdict(device, choice.fitted.verdict)
+  }
+
+  if choice.is_old_kept {
+    "old setting kept: the search found {choice.fitted.found_setting.worst_error(device.curve)} dB"
+  } else {
+    describe_error_verdict(device, choice.fitted.verdict)
   }
 }
 
-fn tolerances_line(device: Device, fitted: Fit) -> Text {
+fn tolerances_line(device: Device, choice: Choice) -> Text {
   claim (result == "") == not device.has_tolerances()
   claim (result == "Tolerances: met\n")
-    == (device.has_tolerances() and misses_by_at_most(device.curve, fitted.chosen().response, 0))
-  claim if not misses_by_at_most(device.curve, fitted.chosen().response, 0) {
+    == (device.has_tolerances()
+      and misses_by_at_most(device.curve, choice.new_setting().response, 0))
+  claim if not misses_by_at_most(device.curve, choice.new_setting().response, 0) {
     result
       == "Tolerances: missed by "
-        + level_text(fitted.chosen().worst_miss(device.curve).units)
+        + level_text(choice.new_setting().worst_miss(device.curve).units)
         + " dB ("
-        + describe(fitted.miss_verdict)
+        + describe(choice.fitted.miss_verdict)
         + ")\n"
   }
 
-  miss = fitted.chosen().worst_miss(device.curve)
+  miss = choice.new_setting().worst_miss(device.curve)
   if miss > 0 {
-    "Tolerances: missed by {miss} dB ({describe(fitted.miss_verdict)})\n"
+    "Tolerances: missed by {miss} dB ({describe(choice.fitted.miss_verdict)})\n"
   } else if device.has_tolerances() {
     "Tolerances: met\n"
   } else {
@@ -269,36 +277,38 @@ fn tolerances_line(device: Device, fitted: Fit) -> Text {
   }
 }
 
-fn summary(device: Device, fitted: Fit) -> Text {
+fn summary(device: Device, choice: Choice) -> Text {
   // Each line has its own setting's worst error, which `worst_error` claims is the furthest off.
-  spec old_worst = level_text(fitted.old_setting.worst_error(device.curve).units)
-  spec new_worst = level_text(fitted.chosen().worst_error(device.curve).units)
+  spec old_worst = level_text(choice.fitted.old_setting.worst_error(device.curve).units)
+  spec new_worst = level_text(choice.new_setting().worst_error(device.curve).units)
   claim result
     == "Old worst error: "
       + old_worst
       + " dB"
-      + describe_flaw(device, fitted.old_setting)
+      + describe_flaw(device, choice.fitted.old_setting)
       + "\nNew worst error: "
       + new_worst
       + " dB ("
-      + new_error_remark(device, fitted)
+      + new_error_remark(device, choice)
       + ")\n"
-      + tolerances_line(device, fitted)
+      + tolerances_line(device, choice)
 
-  flaw = describe_flaw(device, fitted.old_setting)
-  remark = new_error_remark(device, fitted)
-  "Old worst error: {fitted.old_setting.worst_error(device.curve)} dB{flaw}\n"
-    + "New worst error: {fitted.chosen().worst_error(device.curve)} dB ({remark})\n"
-    + tolerances_line(device, fitted)
+  flaw = describe_flaw(device, choice.fitted.old_setting)
+  remark = new_error_remark(device, choice)
+  "Old worst error: {choice.fitted.old_setting.worst_error(device.curve)} dB{flaw}\n"
+    + "New worst error: {choice.new_setting().worst_error(device.curve)} dB ({remark})\n"
+    + tolerances_line(device, choice)
 }
 
-pub fn render(device: Device, fitted: Fit) -> Text {
+pub fn render(device: Device, choice: Choice) -> Text {
   claim result
-    == settings_table(device, fitted)
+    == settings_table(device, choice.fitted.old_setting, choice.new_setting())
       + "\n"
-      + errors_table(device, fitted)
+      + errors_table(device, choice.fitted.old_setting, choice.new_setting())
       + "\n"
-      + summary(device, fitted)
+      + summary(device, choice)
 
-  [settings_table(device, fitted), errors_table(device, fitted), summary(device, fitted)].join("\n")
+  settings = settings_table(device, choice.fitted.old_setting, choice.new_setting())
+  errors = errors_table(device, choice.fitted.old_setting, choice.new_setting())
+  [settings, errors, summary(device, choice)].join("\n")
 }
