@@ -8,16 +8,10 @@ import ./search { Effort }
 import ./trial {
   Trial, does_as_well_as, follows_target, misses_by_at_most, under_ceiling, within_ranges,
 }
+import ./verdict { Verdict }
 
-// Whether another setting could do better.
-pub type Verdict =
-  | best_possible
-  | out_of_effort
-  | bands_do_not_add  // One of the module's responses wasn't what the search had worked out.
-
-// `miss_verdict` is about the found setting's worst miss alone, and `verdict` about its worst miss
-// and then its worst error.
-pub data Fit { old_setting: Trial, found_setting: Trial, verdict: Verdict, miss_verdict: Verdict }
+// The verdict is about the setting that was found.
+pub data Fit { old_setting: Trial, found_setting: Trial, verdict: Verdict }
 
 // The response at this pitch is above the ceiling with every control at its lowest. That only
 // makes it certain for the other settings if the bands' gains were seen to add.
@@ -79,22 +73,22 @@ fn adds_up(device: Device, gains: Gains, trial: Trial) -> Bool {
   errors == gains.errors(trial.steps)
 }
 
-// A safe setting. `bands_add` covers every setting that was tried on the way to it, and the last
-// two fields say what the search ruled out by the table, as a proposal's do.
-type Candidate {
-  trial: Trial,
-  bands_add: Bool,
-  has_least_miss: Bool = false,
-  is_best: Bool = false,
-}
+// A safe setting. Its verdict says that the bands don't add if any setting that was tried on the
+// way to it showed that.
+type Candidate { trial: Trial, verdict: Verdict }
 
 // Returns the old setting if it's safe. Otherwise it turns every control down, a step at a time,
 // which keeps the old curve's shape for the search. It gives up at the lowest setting.
 fn safe_start(device: Device, gains: Gains, old_setting: Trial) -> Candidate {
   proved require gains.describes(device), old_setting.response.size == device.curve.size
   spec old_added = matches_table(device, gains, old_setting)
-  claim if succeeds and result.bands_add { old_added and every_trial_added(device, gains) }
-  claim if succeeds and old_added and not result.bands_add { was_seen_not_to_add(device, gains) }
+  claim if succeeds and result.verdict.bands_add() {
+    old_added and every_trial_added(device, gains)
+  }
+
+  claim if succeeds and old_added and not result.verdict.bands_add() {
+    was_seen_not_to_add(device, gains)
+  }
 
   lowest = device.bands.map(band => band.min_step)
   var trial = old_setting, bands_add = adds_up(device, gains, old_setting)
@@ -121,7 +115,7 @@ fn safe_start(device: Device, gains: Gains, old_setting: Trial) -> Candidate {
     bands_add = bands_add and adds_up(device, gains, trial)
   }
 
-  Candidate { trial, bands_add }
+  Candidate { trial, verdict: if bands_add { :unsettled } else { :bands_do_not_add } }
 }
 
 fn can_replace(device: Device, start: Trial, tried: Trial) -> Bool {
@@ -143,28 +137,25 @@ spec fn has_same_limits(device: Device, aim: Device) -> Bool {
 spec fn Candidate.is_sound(self, device: Device, gains: Gains) -> Bool {
   within_ranges(device.bands, @trial.steps)
     and under_ceiling(device.curve, @trial.response)
-    and if @bands_add { is_sum(device.curve, gains, @trial.steps, @trial.response) }
+    and if @verdict.bands_add() { is_sum(device.curve, gains, @trial.steps, @trial.response) }
 }
 
-// If the bands are said to add, no safe setting for which they do is one that was ruled out.
-spec fn Candidate.has_true_verdicts(self, device: Device, gains: Gains) -> Bool {
-  if @bands_add {
-    (if @is_best { @has_least_miss })
-      and (every steps: List<Step>, response: List<Response>, miss: Int {
-        if @has_least_miss
-            and is_safe_sum(device, gains, steps, response)
-            and misses_by_at_most(device.curve, response, miss) {
-          misses_by_at_most(device.curve, @trial.response, miss)
-        }
-      })
-      and every steps: List<Step>, response: List<Response>, miss: Int, worst: Decibels {
-        if @is_best
-            and is_safe_sum(device, gains, steps, response)
-            and does_as_well_as(device.curve, response, miss, worst) {
-          does_as_well_as(device.curve, @trial.response, miss, worst)
-        }
+// No safe setting for which the bands add is one that the verdict rules out.
+spec fn Candidate.has_true_verdict(self, device: Device, gains: Gains) -> Bool {
+  (every steps: List<Step>, response: List<Response>, miss: Int {
+    if @verdict.has_least_miss()
+        and is_safe_sum(device, gains, steps, response)
+        and misses_by_at_most(device.curve, response, miss) {
+      misses_by_at_most(device.curve, @trial.response, miss)
+    }
+  })
+    and every steps: List<Step>, response: List<Response>, miss: Int, worst: Decibels {
+      if @verdict == :best_possible
+          and is_safe_sum(device, gains, steps, response)
+          and does_as_well_as(device.curve, response, miss, worst) {
+        does_as_well_as(device.curve, @trial.response, miss, worst)
       }
-  }
+    }
 }
 
 // Has the C module check what the search proposes from `start`. Settings are judged by `aim`, which
@@ -177,11 +168,16 @@ fn search_from(
   effort: Effort,
 ) -> Candidate {
   proved require has_same_limits(device, aim), gains.describes(aim), start.is_sound(device, gains)
-  claim result.is_sound(device, gains) and result.has_true_verdicts(aim, gains)
+  claim result.is_sound(device, gains) and result.has_true_verdict(aim, gains)
   claim can_replace(aim, start.trial, result.trial)
   claim result.trial == start.trial or was_answered(device, result.trial)
-  claim if result.bands_add { start.bands_add and every_trial_added(device, gains) }
-  claim if start.bands_add and not result.bands_add { was_seen_not_to_add(device, gains) }
+  claim if result.verdict.bands_add() {
+    start.verdict.bands_add() and every_trial_added(device, gains)
+  }
+
+  claim if start.verdict.bands_add() and not result.verdict.bands_add() {
+    was_seen_not_to_add(device, gains)
+  }
 
   proposal = search.improve(gains, start.trial.steps, effort)
   tried = Trial.run(device, proposal.steps)
@@ -194,22 +190,21 @@ fn search_from(
   // The proposal is no worse than its start by the table, and so by the C module if they both add.
   spec start_miss = start.trial.worst_miss(aim.curve).units
   spec start_worst = start.trial.worst_error(aim.curve)
-  prove if start.bands_add {
+  prove if start.verdict.bands_add() {
     is_sum(aim.curve, gains, start.trial.steps, start.trial.response)
       and gains.does_as_well_as(tried.steps, start_miss, start_worst.units)
   }
 
   if can_replace(aim, start.trial, tried) {
+    bands_add = start.verdict.bands_add() and adds_up(aim, gains, tried)
     return Candidate {
       trial: tried,
-      bands_add: start.bands_add and adds_up(aim, gains, tried),
-      has_least_miss: proposal.has_least_miss,
-      is_best: proposal.is_best,
+      verdict: if bands_add { proposal.verdict } else { :bands_do_not_add },
     }
   }
 
   // By the table, a proposal is always safe and no worse than its start, so the table was wrong.
-  prove if start.bands_add { not is_sum(aim.curve, gains, tried.steps, tried.response) }
+  prove if start.verdict.bands_add() { not is_sum(aim.curve, gains, tried.steps, tried.response) }
 
   // A module that rounds its total, and not each band's part, can differ from the table by a
   // hundredth of a dB for each band. So this aims that far inside the ceiling and the tolerances,
@@ -218,7 +213,7 @@ fn search_from(
   retried = Trial.run(device, cautious.steps)
   Candidate {
     trial: if can_replace(aim, start.trial, retried) { retried } else { start.trial },
-    bands_add: false,
+    verdict: :bands_do_not_add,
   }
 }
 
@@ -227,11 +222,16 @@ fn search_from(
 // no tolerances, and takes the better of the two.
 fn find_setting(device: Device, gains: Gains, start: Candidate, effort: Effort) -> Candidate {
   proved require gains.describes(device), start.is_sound(device, gains)
-  claim result.is_sound(device, gains) and result.has_true_verdicts(device, gains)
+  claim result.is_sound(device, gains) and result.has_true_verdict(device, gains)
   claim can_replace(device, start.trial, result.trial)
   claim result.trial == start.trial or was_answered(device, result.trial)
-  claim if result.bands_add { start.bands_add and every_trial_added(device, gains) }
-  claim if start.bands_add and not result.bands_add { was_seen_not_to_add(device, gains) }
+  claim if result.verdict.bands_add() {
+    start.verdict.bands_add() and every_trial_added(device, gains)
+  }
+
+  claim if start.verdict.bands_add() and not result.verdict.bands_add() {
+    was_seen_not_to_add(device, gains)
+  }
 
   // By the tolerances, it does as well as the setting of every search that it made.
   claim every search_from(_, _, _, _, _) returned candidate {
@@ -245,14 +245,14 @@ fn find_setting(device: Device, gains: Gains, start: Candidate, effort: Effort) 
   }
 
   // Unless it's the best, one of those was the search that's made when the tolerances are blank.
-  claim if device.has_tolerances() and not (result.bands_add and result.is_best) {
+  claim if device.has_tolerances() and result.verdict != :best_possible {
     any search_from(_, aim, _, from, spent) returned _ {
       aim == device.without_tolerances() and from == start and spent == effort
     }
   }
 
   direct = search_from(device, device, gains, start, effort)
-  if (direct.bands_add and direct.is_best) or not device.has_tolerances() { return direct }
+  if direct.verdict == :best_possible or not device.has_tolerances() { return direct }
 
   blank =
     search_from(device, device.without_tolerances(), gains.without_tolerances(), start, effort)
@@ -263,16 +263,8 @@ fn find_setting(device: Device, gains: Gains, start: Candidate, effort: Effort) 
     } else {
       refined.trial
     },
-    bands_add: direct.bands_add and refined.bands_add,
-    has_least_miss: direct.has_least_miss or refined.has_least_miss,
-    is_best: refined.is_best,
+    verdict: verdict.combined(direct.verdict, refined.verdict),
   }
-}
-
-table verdict_on(bands_add: Bool, is_best: Bool) -> Verdict {
-  false | _     => :bands_do_not_add
-  true  | true  => :best_possible
-  true  | false => :out_of_effort
 }
 
 pub fn fit(device: Device, effort: Effort) -> Fit {
@@ -309,13 +301,13 @@ pub fn fit(device: Device, effort: Effort) -> Fit {
       searched == device
         and spent == effort
         and candidate.trial == result.found_setting
-        and (candidate.bands_add and candidate.is_best) == (result.verdict == :best_possible)
+        and candidate.verdict == result.verdict
     }
   }
 
   // If its worst miss is called the least possible, no safe setting has a smaller one, as long as
   // the bands' gains add for that setting.
-  claim if succeeds and result.miss_verdict == :best_possible {
+  claim if succeeds and result.verdict.has_least_miss() {
     any Gains.measure(measured) returned gains {
       measured == device and every steps: List<Step>, response: List<Response>, miss: Int {
         if is_safe_sum(device, gains, steps, response)
@@ -328,21 +320,15 @@ pub fn fit(device: Device, effort: Effort) -> Fit {
 
   // If its worst error is, nor does any have the same worst miss and a smaller worst error.
   claim if succeeds and result.verdict == :best_possible {
-    result.miss_verdict == :best_possible
-      and any Gains.measure(measured) returned gains {
-        measured == device
-          and every steps: List<Step>, response: List<Response>, miss: Int, worst: Decibels {
-            if is_safe_sum(device, gains, steps, response)
-                and does_as_well_as(device.curve, response, miss, worst) {
-              does_as_well_as(device.curve, result.found_setting.response, miss, worst)
-            }
+    any Gains.measure(measured) returned gains {
+      measured == device
+        and every steps: List<Step>, response: List<Response>, miss: Int, worst: Decibels {
+          if is_safe_sum(device, gains, steps, response)
+              and does_as_well_as(device.curve, response, miss, worst) {
+            does_as_well_as(device.curve, result.found_setting.response, miss, worst)
           }
-      }
-  }
-
-  // The two verdicts agree on whether the bands add.
-  claim if succeeds {
-    (result.miss_verdict == :bands_do_not_add) == (result.verdict == :bands_do_not_add)
+        }
+    }
   }
 
   // It only says that the bands don't add if they didn't.
@@ -435,10 +421,5 @@ pub fn fit(device: Device, effort: Effort) -> Fit {
   gains = Gains.measure(device)
   old_setting = Trial.run(device, OldModule.adjust(device.bands, device.targeted_pitches()))
   candidate = find_setting(device, gains, safe_start(device, gains, old_setting), effort)
-  Fit {
-    old_setting,
-    found_setting: candidate.trial,
-    verdict: verdict_on(candidate.bands_add, candidate.is_best),
-    miss_verdict: verdict_on(candidate.bands_add, candidate.has_least_miss),
-  }
+  Fit { old_setting, found_setting: candidate.trial, verdict: candidate.verdict }
 }

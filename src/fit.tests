@@ -11,7 +11,6 @@ test "a small device gets its best setting, or is refused if it has none" (sketc
     fitted = fit(device, plenty)
     expect plain_score(device, fitted.found_setting.steps) == best
       and fitted.verdict == :best_possible
-    expect fitted.miss_verdict == :best_possible
   } else {
     expect fit(device, plenty) fails NoSafeSetting { is_certain: true, .. }
   }
@@ -29,9 +28,9 @@ test "a wide device gets the least worst miss and error whenever it's told so" (
     fitted = fit(device, effort)
     score = plain_score(device, fitted.found_setting.steps) else panic("it whistles")
     expect (fitted.verdict == :best_possible and score.ties(best))
-      or (fitted.verdict == :out_of_effort and effort < plenty)
-    expect (fitted.miss_verdict == :best_possible and score.miss == best.miss)
-      or (fitted.miss_verdict == :out_of_effort and effort < plenty)
+      or (fitted.verdict is :least_miss | :unsettled and effort < plenty)
+    expect (fitted.verdict.has_least_miss() and score.miss == best.miss)
+      or (fitted.verdict == :unsettled and effort < plenty)
   }
 }
 
@@ -150,14 +149,14 @@ test "the search isn't wasted if its proposal misses a tolerance by a rounding e
     with OldModule = OddModule { resonance: 0.01, old_steps: [4, 0] } {
   curve = [pitch_at(500, 20), pitch_at(1000, 4, tolerance_db: 4)]
   fitted = fit(Device { bands: [band_at(500, 0, 4), band_at(1000, 0, 4)], curve }, plenty)
-  expect fitted.found_setting.response == [7.01, 7.01] and fitted.miss_verdict == :bands_do_not_add
+  expect fitted.found_setting.response == [7.01, 7.01] and fitted.verdict == :bands_do_not_add
 }
 
 test "a proposal that really misses by more is turned down, though its worst error is smaller"
     with OldModule = OddModule { resonance: 3, old_steps: [4, 0] } {
   curve = [pitch_at(500, 20), pitch_at(1000, 4, tolerance_db: 4)]
   fitted = fit(Device { bands: [band_at(500, 0, 4), band_at(1000, 0, 4)], curve }, plenty)
-  expect fitted.found_setting.steps == [4, 0] and fitted.miss_verdict == :bands_do_not_add
+  expect fitted.found_setting.steps == [4, 0] and fitted.verdict == :bands_do_not_add
 }
 
 test "a proposal that helps less than expected isn't called the best"

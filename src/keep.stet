@@ -23,7 +23,7 @@ fn can_keep_old(device: Device, fitted: Fit, allowance: Allowance) -> Bool {
 
 // Chooses between the old setting and the one that the search found.
 pub fn choose(device: Device, take fitted: Fit, keep_within: Allowance?) -> Choice {
-  // Both settings and both verdicts are as the search left them.
+  // Both settings and the verdict are as the search left them.
   claim result.fitted == fitted
 
   // The old setting is kept just when that's asked for, and it's safe and near enough.

@@ -1,10 +1,10 @@
 // Lays out what the command prints.
 import unicode
 import ./device { Band, Decibels, Device, Hertz, Pitch, Step }
-import ./fit { Verdict }
 import ./keep { Choice }
 import ./old_module { Response }
 import ./trial { Trial, misses_by_at_most, misses_by_more, under_ceiling, within_ranges }
+import ./verdict { Verdict }
 
 pub fn hertz(hz: Hertz) -> Text { hz.text().without_trailing_zeros() }
 
@@ -184,18 +184,38 @@ fn errors_table(device: Device, old_setting: Trial, new_setting: Trial) -> Text 
   unicode.format_table(rows, List.filled(headings.size, unicode.Align.right))
 }
 
-table describe(verdict: Verdict) -> Str {
-  :best_possible    => "the least possible"
-  :out_of_effort    => "the least found: a larger --effort may find less"
-  :bands_do_not_add => "maybe not the least: the C module's bands don't add up as the search expects"
+const least_found = "the least found: a larger --effort may find less"
+
+const maybe_not_least =
+  "maybe not the least: the C module's bands don't add up as the search expects"
+
+// With tolerances, a smaller worst error may be had by missing them further.
+table words_on_error(verdict: Verdict, has_tolerances: Bool) -> Str {
+  :best_possible            | false => "the least possible"
+  :best_possible            | true  => "the least possible for these tolerances"
+  :least_miss or :unsettled | _     => least_found
+  :bands_do_not_add         | _     => maybe_not_least
+}
+
+claim words_on_error(:best_possible, false) == "the least possible"
+claim words_on_error(:best_possible, true) == "the least possible for these tolerances"
+
+claim every verdict: Verdict, has_tolerances: Bool {
+  words = words_on_error(verdict, has_tolerances)
+  words.contains("the least possible") == (verdict == :best_possible)
+    and words.contains("don't add up") == (verdict == :bands_do_not_add)
+}
+
+table words_on_miss(verdict: Verdict) -> Str {
+  :best_possible or :least_miss => "the least possible"
+  :unsettled                    => least_found
+  :bands_do_not_add             => maybe_not_least
 }
 
 claim every verdict: Verdict {
-  (describe(verdict) == "the least possible") == (verdict == :best_possible)
-}
-
-claim every verdict: Verdict {
-  describe(verdict).contains("don't add up") == (verdict == :bands_do_not_add)
+  words = words_on_miss(verdict)
+  (words == "the least possible") == verdict.has_least_miss()
+    and words.contains("don't add up") == (verdict == :bands_do_not_add)
 }
 
 fn describe_flaw(device: Device, trial: Trial) -> Text {
@@ -215,22 +235,6 @@ fn describe_flaw(device: Device, trial: Trial) -> Text {
   }
 }
 
-// With tolerances, a smaller worst error may be had by missing them further.
-fn describe_error_verdict(device: Device, verdict: Verdict) -> Str {
-  claim result
-    == if verdict == :best_possible and device.has_tolerances() {
-      "the least possible for these tolerances"
-    } else {
-      describe(verdict)
-    }
-
-  if verdict is :best_possible and device.has_tolerances() {
-    return "the least possible for these tolerances"
-  }
-
-  describe(verdict)
-}
-
 // The search's verdict isn't about a kept old setting, whose worst error may be larger.
 fn new_error_remark(device: Device, choice: Choice) -> Text {
   claim if result.contains("old setting kept") {
@@ -243,13 +247,13 @@ fn new_error_remark(device: Device, choice: Choice) -> Text {
         + level_text(choice.fitted.found_setting.worst_error(device.curve).units)
         + " dB"
   } else {
-    result == describe_error_verdict(device, choice.fitted.verdict)
+    result == words_on_error(choice.fitted.verdict, device.has_tolerances())
   }
 
   if choice.is_old_kept {
     "old setting kept: the search found {choice.fitted.found_setting.worst_error(device.curve)} dB"
   } else {
-    describe_error_verdict(device, choice.fitted.verdict)
+    words_on_error(choice.fitted.verdict, device.has_tolerances())
   }
 }
 
@@ -263,13 +267,13 @@ fn tolerances_line(device: Device, choice: Choice) -> Text {
       == "Tolerances: missed by "
         + level_text(choice.new_setting().worst_miss(device.curve).units)
         + " dB ("
-        + describe(choice.fitted.miss_verdict)
+        + words_on_miss(choice.fitted.verdict)
         + ")\n"
   }
 
   miss = choice.new_setting().worst_miss(device.curve)
   if miss > 0 {
-    "Tolerances: missed by {miss} dB ({describe(choice.fitted.miss_verdict)})\n"
+    "Tolerances: missed by {miss} dB ({words_on_miss(choice.fitted.verdict)})\n"
   } else if device.has_tolerances() {
     "Tolerances: met\n"
   } else {

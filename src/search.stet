@@ -4,6 +4,7 @@ import ./bounds { Bounds, is_good }
 import ./device { Step }
 import ./gains { Gains, is_at_most }
 import ./region { Region, Score, bounds_score }
+import ./verdict { Verdict }
 
 // On trial devices, windows of this size cost little, and wider ones seldom found more.
 const max_neighbors = 8
@@ -17,9 +18,8 @@ const tolerance_effort_factor = 5
 // count and not a time, so that the same files always give the same answer.
 pub type Effort = Int where it >= 1, "must be at least 1"
 
-// `has_least_miss` says that every setting with a smaller worst miss was ruled out. `is_best` says
-// that every one with the same worst miss and a smaller worst error was too.
-pub data Proposal { steps: List<Step>, has_least_miss: Bool, is_best: Bool }
+// The verdict goes by the table alone, so it never says that the bands don't add.
+pub data Proposal { steps: List<Step>, verdict: Verdict }
 
 // Looking only for a smaller worst miss or error is far quicker, since it needn't compare all the
 // ties. Only a smaller miss may be bought with a larger worst error.
@@ -238,6 +238,13 @@ fn Search.explore_all(edit self, gains: Gains, goal: Goal, effort: Effort) -> Bo
   is_settled
 }
 
+// Ruling out a smaller worst error shows nothing while a smaller miss may be left.
+table verdict_on(has_least_miss: Bool, has_least_worst: Bool) -> Verdict {
+  true  | true  => :best_possible
+  true  | false => :least_miss
+  false | _     => :unsettled
+}
+
 // `start` has to be safe.
 pub fn improve(gains: Gains, start: [Step], effort: Effort) -> Proposal {
   proved require gains.allows(start)
@@ -252,7 +259,8 @@ pub fn improve(gains: Gains, start: [Step], effort: Effort) -> Proposal {
   }
 
   // If it's said to miss least, or called the best, no other safe setting does better.
-  claim if result.has_least_miss {
+  claim result.verdict.bands_add()
+  claim if result.verdict.has_least_miss() {
     every rival: List<Step>, miss: Int {
       if gains.allows(rival)
           and gains.is_under_ceiling(rival)
@@ -262,8 +270,7 @@ pub fn improve(gains: Gains, start: [Step], effort: Effort) -> Proposal {
     }
   }
 
-  claim if result.is_best { result.has_least_miss }
-  claim if result.is_best {
+  claim if result.verdict == :best_possible {
     every rival: List<Step>, miss: Int, worst: Int {
       if gains.allows(rival)
           and gains.is_under_ceiling(rival)
@@ -280,5 +287,5 @@ pub fn improve(gains: Gains, start: [Step], effort: Effort) -> Proposal {
   // With a good setting to beat, a window over all the bands can often rule out every other.
   has_least_miss = search.explore_all(gains, :smaller_miss, effort) or search.score.miss == 0
   has_least_worst = search.explore_all(gains, :smaller_worst, effort)
-  Proposal { steps: search.steps, has_least_miss, is_best: has_least_miss and has_least_worst }
+  Proposal { steps: search.steps, verdict: verdict_on(has_least_miss, has_least_worst) }
 }

@@ -25,7 +25,7 @@ test "a small device gets the best of all its settings" (sketch: Sketch) {
   device = sketch.device()
   best = plain_best_score(device) else return
   proposal = improve(Gains.measure(device), lowest(device), plenty)
-  expect plain_score(device, proposal.steps) == best and proposal.is_best
+  expect plain_score(device, proposal.steps) == best and proposal.verdict == :best_possible
 }
 
 test "a search that's cut short is safe, no worse, and doesn't boast" (sketch: Sketch) {
@@ -37,8 +37,8 @@ test "a search that's cut short is safe, no worse, and doesn't boast" (sketch: S
     proposal = improve(gains, lowest(device), effort)
     expect plain_score(device, proposal.steps) is some(score)
       and score <= start
-      and (score.miss == best.miss or not proposal.has_least_miss)
-      and (score.ties(best) or not proposal.is_best)
+      and (score.miss == best.miss or not proposal.verdict.has_least_miss())
+      and (score.ties(best) or proposal.verdict != :best_possible)
   }
 }
 
@@ -51,7 +51,7 @@ test "a better setting is found even if it's too wide a change for any window" {
 
   idle = List.filled(max_neighbors, Step(0))
   expect improve(gains, [1] + idle, plenty)
-    == Proposal { steps: idle + [1], has_least_miss: true, is_best: true }
+    == Proposal { steps: idle + [1], verdict: :best_possible }
 }
 
 test "a tie is broken by a change to eight neighbors" {
@@ -86,7 +86,7 @@ test "a smaller miss is found even if it's too wide a change for any window" {
 
   idle = List.filled(max_neighbors, Step(0))
   expect improve(Gains.measure(Device { bands, curve }), [1] + idle, plenty)
-    == Proposal { steps: idle + [1], has_least_miss: true, is_best: true }
+    == Proposal { steps: idle + [1], verdict: :best_possible }
 }
 
 test "the largest effort is allowed with tolerances too" {
