@@ -56,10 +56,3 @@ pub fn Device.targeted_pitches(self) -> List<Pitch> {
 }
 
 pub fn Device.has_tolerances(self) -> Bool { @curve.any(pitch => pitch.tolerance_db is not none) }
-
-pub fn Device.without_tolerances(self) -> Device {
-  claim result.bands == @bands and result.curve.size == @curve.size
-  claim every at, pitch in @curve { result.curve[at] == Pitch { ..pitch, tolerance_db: none } }
-
-  Device { ..self, curve: @curve.map(pitch => Pitch { ..pitch, tolerance_db: none }) }
-}

@@ -2,6 +2,7 @@
 part proofs/fit
 
 import ./device { Decibels, Device, Pitch, Step }
+import ./fit/problem { Problem }
 import ./gains { FallingGain, Gains, error_never_falls, origin, was_seen_to_fall }
 import ./old_module { OldModule, Response }
 import ./search { Effort }
@@ -124,15 +125,6 @@ fn can_replace(device: Device, start: Trial, tried: Trial) -> Bool {
       <= (start.worst_miss(device.curve), start.worst_error(device.curve))
 }
 
-// `aim` allows the same settings as the device, and gets the same responses from a table.
-spec fn has_same_limits(device: Device, aim: Device) -> Bool {
-  aim.bands == device.bands
-    and aim.curve.size == device.curve.size
-    and every at, pitch in aim.curve {
-      pitch.base_db == device.curve[at].base_db and pitch.ceiling_db == device.curve[at].ceiling_db
-    }
-}
-
 // The setting is safe, and if the bands are said to add, they add for it.
 spec fn Candidate.is_sound(self, device: Device, gains: Gains) -> Bool {
   within_ranges(device.bands, @trial.steps)
@@ -158,27 +150,26 @@ spec fn Candidate.has_true_verdict(self, device: Device, gains: Gains) -> Bool {
     }
 }
 
-// Has the C module check what the search proposes from `start`. Settings are judged by `aim`, which
-// is the device with its tolerances or without, and `gains` is the table of `aim`.
-fn search_from(
-  device: Device,
-  aim: Device,
-  gains: Gains,
-  start: Candidate,
-  effort: Effort,
-) -> Candidate {
-  proved require has_same_limits(device, aim), gains.describes(aim), start.is_sound(device, gains)
-  claim result.is_sound(device, gains) and result.has_true_verdict(aim, gains)
-  claim can_replace(aim, start.trial, result.trial)
-  claim result.trial == start.trial or was_answered(device, result.trial)
-  claim if result.verdict.bands_add() {
-    start.verdict.bands_add() and every_trial_added(device, gains)
-  }
+// What one search, or several, may make of `start`. The setting is no worse, its response is the C
+// module's, and its verdict is true.
+spec fn follows_from(problem: Problem, start: Candidate, end: Candidate) -> Bool {
+  end.is_sound(problem.device, problem.gains)
+    and can_replace(problem.aim, start.trial, end.trial)
+    and (end.trial == start.trial or was_answered(problem.device, end.trial))
+    and end.has_true_verdict(problem.aim, problem.gains)
+    and if end.verdict.bands_add() {
+      start.verdict.bands_add() and every_trial_added(problem.device, problem.gains)
+    } else {
+      not start.verdict.bands_add() or was_seen_not_to_add(problem.device, problem.gains)
+    }
+}
 
-  claim if start.verdict.bands_add() and not result.verdict.bands_add() {
-    was_seen_not_to_add(device, gains)
-  }
+// Has the C module check what the search proposes from `start`.
+fn search_from(problem: Problem, start: Candidate, effort: Effort) -> Candidate {
+  proved require start.is_sound(problem.device, problem.gains)
+  claim follows_from(problem, start, result)
 
+  (device, aim, gains) = (problem.device, problem.aim, problem.gains)
   proposal = search.improve(gains, start.trial.steps, effort)
   tried = Trial.run(device, proposal.steps)
   proof table_agrees(aim, gains)
@@ -220,45 +211,35 @@ fn search_from(
 // The search will give up any amount elsewhere for a smaller miss, so its effort can run out far
 // from the best. Unless it got to the best, this searches again from the setting that's found with
 // no tolerances, and takes the better of the two.
-fn find_setting(device: Device, gains: Gains, start: Candidate, effort: Effort) -> Candidate {
-  proved require gains.describes(device), start.is_sound(device, gains)
-  claim result.is_sound(device, gains) and result.has_true_verdict(device, gains)
-  claim can_replace(device, start.trial, result.trial)
-  claim result.trial == start.trial or was_answered(device, result.trial)
-  claim if result.verdict.bands_add() {
-    start.verdict.bands_add() and every_trial_added(device, gains)
-  }
-
-  claim if start.verdict.bands_add() and not result.verdict.bands_add() {
-    was_seen_not_to_add(device, gains)
-  }
+fn find_setting(problem: Problem, start: Candidate, effort: Effort) -> Candidate {
+  proved require start.is_sound(problem.device, problem.gains)
+  claim follows_from(problem, start, result)
 
   // By the tolerances, it does as well as the setting of every search that it made.
-  claim every search_from(_, _, _, _, _) returned candidate {
-    candidate.trial.response.size == device.curve.size
+  claim every search_from(_, _, _) returned candidate {
+    candidate.trial.response.size == problem.aim.curve.size
       and does_as_well_as(
-        device.curve,
+        problem.aim.curve,
         result.trial.response,
-        candidate.trial.worst_miss(device.curve).units,
-        candidate.trial.worst_error(device.curve),
+        candidate.trial.worst_miss(problem.aim.curve).units,
+        candidate.trial.worst_error(problem.aim.curve),
       )
   }
 
   // Unless it's the best, one of those was the search that's made when the tolerances are blank.
-  claim if device.has_tolerances() and result.verdict != :best_possible {
-    any search_from(_, aim, _, from, spent) returned _ {
-      aim == device.without_tolerances() and from == start and spent == effort
+  claim if problem.aim.has_tolerances() and result.verdict != :best_possible {
+    any search_from(searched, from, spent) returned _ {
+      searched == problem.without_tolerances() and from == start and spent == effort
     }
   }
 
-  direct = search_from(device, device, gains, start, effort)
-  if direct.verdict == :best_possible or not device.has_tolerances() { return direct }
+  direct = search_from(problem, start, effort)
+  if direct.verdict == :best_possible or not problem.aim.has_tolerances() { return direct }
 
-  blank =
-    search_from(device, device.without_tolerances(), gains.without_tolerances(), start, effort)
-  refined = search_from(device, device, gains, blank, effort)
+  blank = search_from(problem.without_tolerances(), start, effort)
+  refined = search_from(problem, blank, effort)
   Candidate {
-    trial: if can_replace(device, refined.trial, direct.trial) {
+    trial: if can_replace(problem.aim, refined.trial, direct.trial) {
       direct.trial
     } else {
       refined.trial
@@ -297,8 +278,9 @@ pub fn fit(device: Device, effort: Effort) -> Fit {
 
   // It's the best of the searches with tolerances and without, at this effort.
   claim if succeeds {
-    any find_setting(searched, _, _, spent) returned candidate {
-      searched == device
+    any find_setting(problem, _, spent) returned candidate {
+      problem.device == device
+        and problem.aim == device
         and spent == effort
         and candidate.trial == result.found_setting
         and candidate.verdict == result.verdict
@@ -418,8 +400,8 @@ pub fn fit(device: Device, effort: Effort) -> Fit {
   claim fails FallingGain(_) or any Gains.measure(measured) returned _ { measured == device }
 
   // This goes first, since the lowest setting is only the quietest if no band's gain falls.
-  gains = Gains.measure(device)
+  problem = Problem(device, Gains.measure(device))
   old_setting = Trial.run(device, OldModule.adjust(device.bands, device.targeted_pitches()))
-  candidate = find_setting(device, gains, safe_start(device, gains, old_setting), effort)
+  candidate = find_setting(problem, safe_start(device, problem.gains, old_setting), effort)
   Fit { old_setting, found_setting: candidate.trial, verdict: candidate.verdict }
 }

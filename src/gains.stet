@@ -232,10 +232,13 @@ pub fn Gains.with_margin(self, margin: Size) -> Gains {
   }
 }
 
-pub fn Gains.without_tolerances(self) -> Gains {
+// The same table, with the tolerances of a curve that has the same targets.
+pub fn Gains.with_tolerances_of(self, curve: [Pitch]) -> Gains {
+  proved require curve.size == @has_target.size,
+    every at, pitch in curve { @has_target[at] == (pitch.target_db is not none) }
   claim every steps: List<Step>, at: Int { result.total(steps, at) == @total(steps, at) }
 
-  Gains { ..self, tolerances: List.filled(@tolerances.size, none) }
+  Gains { ..self, tolerances: curve.map(pitch => pitch.tolerance_db?.units) }
 }
 
 pub fn Gains.band_count(self) -> Size { @bands.size }
