@@ -1,7 +1,7 @@
 // Finds a new setting. The search only proposes one, and the C module's response to it decides.
 part proofs/fit
 
-import ./device { Decibels, Device, Pitch, Step }
+import ./device { Curve, Decibels, Device, Pitch, Step }
 import ./fit/problem { Problem }
 import ./gains { FallingGain, Gains, error_never_falls, origin, was_seen_to_fall }
 import ./old_module { OldModule, Response }
@@ -119,10 +119,15 @@ fn safe_start(device: Device, gains: Gains, old_setting: Trial) -> Candidate {
   Candidate { trial, verdict: if bands_add { :unsettled } else { :bands_do_not_add } }
 }
 
+// The worst miss counts first, and then the worst error.
+fn is_better(curve: Curve, trial: Trial, other: Trial) -> Bool {
+  (trial.worst_miss(curve), trial.worst_error(curve))
+    < (other.worst_miss(curve), other.worst_error(curve))
+}
+
+// A tie is enough, since the search may have found a smaller sum of squared errors.
 fn can_replace(device: Device, start: Trial, tried: Trial) -> Bool {
-  tried.is_safe(device)
-    and (tried.worst_miss(device.curve), tried.worst_error(device.curve))
-      <= (start.worst_miss(device.curve), start.worst_error(device.curve))
+  tried.is_safe(device) and not is_better(device.curve, start, tried)
 }
 
 // The setting is safe, and if the bands are said to add, they add for it.
@@ -238,14 +243,10 @@ fn find_setting(problem: Problem, start: Candidate, effort: Effort) -> Candidate
 
   blank = search_from(problem.without_tolerances(), start, effort)
   refined = search_from(problem, blank, effort)
-  Candidate {
-    trial: if can_replace(problem.aim, refined.trial, direct.trial) {
-      direct.trial
-    } else {
-      refined.trial
-    },
-    verdict: verdict.combined(direct.verdict, refined.verdict),
-  }
+
+  // On a tie the first search's setting stays, so the others only change an answer to improve it.
+  better = if is_better(problem.aim.curve, refined.trial, direct.trial) { refined } else { direct }
+  Candidate { trial: better.trial, verdict: verdict.combined(direct.verdict, refined.verdict) }
 }
 
 pub fn fit(device: Device, effort: Effort) -> Fit {
