@@ -1,13 +1,16 @@
 // Finds a new setting. The search only proposes one, and the C module's response to it decides.
-part proofs/fit
-
 import ./device { Curve, Decibels, Device, Pitch, Step }
 import ./fit/problem { Problem }
-import ./gains { FallingGain, Gains, error_never_falls, origin, was_seen_to_fall }
+import ./gains { FallingGain, Gains, was_seen_to_fall }
 import ./old_module { OldModule, Response }
 import ./search { Effort }
+import ./sums {
+  adds_up, every_trial_added, is_safe_sum, is_sum, lowest_is_quietest, matches_table, table_agrees,
+  was_seen_not_to_add,
+}
 import ./trial {
-  Trial, does_as_well_as, follows_target, misses_by_at_most, under_ceiling, within_ranges,
+  Trial, does_as_well_as, follows_target, misses_by_at_most, under_ceiling, was_answered,
+  within_ranges,
 }
 import ./verdict { Verdict }
 
@@ -17,62 +20,6 @@ pub data Fit { old_setting: Trial, found_setting: Trial, verdict: Verdict }
 // The response at this pitch is above the ceiling with every control at its lowest. That only
 // makes it certain for the other settings if the bands' gains were seen to add.
 pub data NoSafeSetting { pitch: Pitch, response: Response, is_certain: Bool }
-
-// At each pitch, the response is the base gain plus what each band was measured to add by itself.
-spec fn is_sum(curve: [Pitch], gains: Gains, steps: [Step], response: [Response]) -> Bool {
-  response.size == curve.size and every at, pitch in curve {
-    response[at].units == pitch.base_db.units + gains.total(steps, at)
-  }
-}
-
-// The setting is in range, its bands' gains add, and it's under the ceiling.
-spec fn is_safe_sum(device: Device, gains: Gains, steps: [Step], response: [Response]) -> Bool {
-  within_ranges(device.bands, steps)
-    and is_sum(device.curve, gains, steps, response)
-    and under_ceiling(device.curve, response)
-}
-
-// For some setting in range, the C module gave a response that isn't that sum.
-spec fn was_seen_not_to_add(device: Device, gains: Gains) -> Bool {
-  any OldModule.response(bands, steps, curve) returned response {
-    bands == device.bands
-      and curve == device.curve
-      and within_ranges(bands, steps)
-      and not is_sum(curve, gains, steps, response)
-  }
-}
-
-// The C module gave this response to these steps.
-spec fn was_answered(device: Device, trial: Trial) -> Bool {
-  any OldModule.response(bands, steps, curve) returned response {
-    bands == device.bands
-      and curve == device.curve
-      and steps == trial.steps
-      and response == trial.response
-  }
-}
-
-// The table gives the C module's response. It has no rows for steps that are out of range.
-spec fn matches_table(device: Device, gains: Gains, trial: Trial) -> Bool {
-  not within_ranges(device.bands, trial.steps)
-    or is_sum(device.curve, gains, trial.steps, trial.response)
-}
-
-spec fn every_trial_added(device: Device, gains: Gains) -> Bool {
-  every Trial.run(_, _) returned trial { matches_table(device, gains, trial) }
-}
-
-fn adds_up(device: Device, gains: Gains, trial: Trial) -> Bool {
-  proved require gains.describes(device), trial.response.size == device.curve.size
-  claim result == matches_table(device, gains, trial)
-
-  if not trial.is_in_range(device.bands) { return true }
-  errors = List.filled_by(device.curve.size, at => {
-    (trial.response[at] - origin(device.curve[at])).units
-  })
-
-  errors == gains.errors(trial.steps)
-}
 
 // A safe setting. Its verdict says that the bands don't add if any setting that was tried on the
 // way to it showed that.

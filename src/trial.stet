@@ -47,6 +47,16 @@ pub spec fn does_as_well_as(
     or (misses_by_at_most(curve, response, miss) and follows_target(curve, response, worst))
 }
 
+// The C module gave this response to these steps.
+pub spec fn was_answered(device: Device, trial: Trial) -> Bool {
+  any OldModule.response(bands, steps, curve) returned response {
+    bands == device.bands
+      and curve == device.curve
+      and steps == trial.steps
+      and response == trial.response
+  }
+}
+
 pub fn Trial.run(device: Device, steps: [Step]) -> Trial {
   require steps.size == device.bands.size
 

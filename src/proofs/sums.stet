@@ -1,8 +1,8 @@
 // Lemmas that carry what's known of the table over to the device.
-part of fit
+part of sums
 
 // Where the bands add, the table judges a setting as the spec does.
-proof fn table_agrees(device: Device, gains: Gains) {
+pub proof fn table_agrees(device: Device, gains: Gains) {
   require gains.describes(device)
   claim every steps: List<Step> { gains.allows(steps) == within_ranges(device.bands, steps) }
   claim every steps: List<Step>, response: List<Response> {
@@ -31,7 +31,7 @@ proof fn table_agrees(device: Device, gains: Gains) {
   }
 }
 
-proof fn lowest_is_quietest(
+pub proof fn lowest_is_quietest(
   device: Device,
   gains: Gains,
   lowest: [Step],
