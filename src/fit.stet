@@ -1,13 +1,13 @@
-// Finds a new setting. The search only proposes one, and the C module's response to it decides.
-import ./device { Curve, Decibels, Device, Pitch, Step }
+// Fits a device: asks the C module for the old setting, turns it down until it's safe, and searches
+// from there for a better one.
+import ./device { Decibels, Device, Step }
 import ./fit/problem { Problem }
+import ./fit/searches { find_setting }
+import ./fit/start { NoSafeSetting, safe_start }
 import ./gains { FallingGain, Gains, was_seen_to_fall }
 import ./old_module { OldModule, Response }
 import ./search { Effort }
-import ./sums {
-  adds_up, every_trial_added, is_safe_sum, is_sum, lowest_is_quietest, matches_table, table_agrees,
-  was_seen_not_to_add,
-}
+import ./sums { every_trial_added, is_safe_sum, is_sum, was_seen_not_to_add }
 import ./trial {
   Trial, does_as_well_as, follows_target, misses_by_at_most, under_ceiling, was_answered,
   within_ranges,
@@ -16,185 +16,6 @@ import ./verdict { Verdict }
 
 // The verdict is about the setting that was found.
 pub data Fit { old_setting: Trial, found_setting: Trial, verdict: Verdict }
-
-// The response at this pitch is above the ceiling with every control at its lowest. That only
-// makes it certain for the other settings if the bands' gains were seen to add.
-pub data NoSafeSetting { pitch: Pitch, response: Response, is_certain: Bool }
-
-// A safe setting. Its verdict says that the bands don't add if any setting that was tried on the
-// way to it showed that.
-type Candidate { trial: Trial, verdict: Verdict }
-
-// Returns the old setting if it's safe. Otherwise it turns every control down, a step at a time,
-// which keeps the old curve's shape for the search. It gives up at the lowest setting.
-fn safe_start(device: Device, gains: Gains, old_setting: Trial) -> Candidate {
-  proved require gains.describes(device), old_setting.response.size == device.curve.size
-  spec old_added = matches_table(device, gains, old_setting)
-  claim if succeeds and result.verdict.bands_add() {
-    old_added and every_trial_added(device, gains)
-  }
-
-  claim if succeeds and old_added and not result.verdict.bands_add() {
-    was_seen_not_to_add(device, gains)
-  }
-
-  lowest = device.bands.map(band => band.min_step)
-  var trial = old_setting, bands_add = adds_up(device, gains, old_setting)
-  while not trial.is_safe(device) {
-    invariant trial == old_setting
-      or (not old_setting.is_safe(device) and was_answered(device, trial))
-    invariant if bands_add { matches_table(device, gains, trial) }
-    invariant if old_added and not bands_add { was_seen_not_to_add(device, gains) }
-
-    if trial.steps == lowest and trial.first_whistle(device.curve) is some(at) {
-      proof lowest_is_quietest(device, gains, lowest, trial.response, at)
-      fail NoSafeSetting {
-        pitch: device.curve[at],
-        response: trial.response[at],
-        is_certain: bands_add,
-      }
-    }
-
-    lowered: List<Step> = List.filled_by(device.bands.size, i => {
-      (trial.steps[i] - 1).clamp(device.bands[i].min_step, device.bands[i].max_step)
-    })
-
-    trial = Trial.run(device, lowered)
-    bands_add = bands_add and adds_up(device, gains, trial)
-  }
-
-  Candidate { trial, verdict: if bands_add { :unsettled } else { :bands_do_not_add } }
-}
-
-// The worst miss counts first, and then the worst error.
-fn is_better(curve: Curve, trial: Trial, other: Trial) -> Bool {
-  (trial.worst_miss(curve), trial.worst_error(curve))
-    < (other.worst_miss(curve), other.worst_error(curve))
-}
-
-// A tie is enough, since the search may have found a smaller sum of squared errors.
-fn can_replace(device: Device, start: Trial, tried: Trial) -> Bool {
-  tried.is_safe(device) and not is_better(device.curve, start, tried)
-}
-
-// The setting is safe, and if the bands are said to add, they add for it.
-spec fn Candidate.is_sound(self, device: Device, gains: Gains) -> Bool {
-  within_ranges(device.bands, @trial.steps)
-    and under_ceiling(device.curve, @trial.response)
-    and if @verdict.bands_add() { is_sum(device.curve, gains, @trial.steps, @trial.response) }
-}
-
-// No safe setting for which the bands add is one that the verdict rules out.
-spec fn Candidate.has_true_verdict(self, device: Device, gains: Gains) -> Bool {
-  (every steps: List<Step>, response: List<Response>, miss: Int {
-    if @verdict.has_least_miss()
-        and is_safe_sum(device, gains, steps, response)
-        and misses_by_at_most(device.curve, response, miss) {
-      misses_by_at_most(device.curve, @trial.response, miss)
-    }
-  })
-    and every steps: List<Step>, response: List<Response>, miss: Int, worst: Decibels {
-      if @verdict == :best_possible
-          and is_safe_sum(device, gains, steps, response)
-          and does_as_well_as(device.curve, response, miss, worst) {
-        does_as_well_as(device.curve, @trial.response, miss, worst)
-      }
-    }
-}
-
-// What one search, or several, may make of `start`. The setting is no worse, its response is the C
-// module's, and its verdict is true.
-spec fn follows_from(problem: Problem, start: Candidate, end: Candidate) -> Bool {
-  end.is_sound(problem.device, problem.gains)
-    and can_replace(problem.aim, start.trial, end.trial)
-    and (end.trial == start.trial or was_answered(problem.device, end.trial))
-    and end.has_true_verdict(problem.aim, problem.gains)
-    and if end.verdict.bands_add() {
-      start.verdict.bands_add() and every_trial_added(problem.device, problem.gains)
-    } else {
-      not start.verdict.bands_add() or was_seen_not_to_add(problem.device, problem.gains)
-    }
-}
-
-// Has the C module check what the search proposes from `start`.
-fn search_from(problem: Problem, start: Candidate, effort: Effort) -> Candidate {
-  proved require start.is_sound(problem.device, problem.gains)
-  claim follows_from(problem, start, result)
-
-  (device, aim, gains) = (problem.device, problem.aim, problem.gains)
-  proposal = search.improve(gains, start.trial.steps, effort)
-  tried = Trial.run(device, proposal.steps)
-  proof table_agrees(aim, gains)
-
-  // Naming the response that could show it keeps the proof short.
-  prove is_sum(device.curve, gains, tried.steps, tried.response)
-    or was_seen_not_to_add(device, gains)
-
-  // The proposal is no worse than its start by the table, and so by the C module if they both add.
-  spec start_miss = start.trial.worst_miss(aim.curve).units
-  spec start_worst = start.trial.worst_error(aim.curve)
-  prove if start.verdict.bands_add() {
-    is_sum(aim.curve, gains, start.trial.steps, start.trial.response)
-      and gains.does_as_well_as(tried.steps, start_miss, start_worst.units)
-  }
-
-  if can_replace(aim, start.trial, tried) {
-    bands_add = start.verdict.bands_add() and adds_up(aim, gains, tried)
-    return Candidate {
-      trial: tried,
-      verdict: if bands_add { proposal.verdict } else { :bands_do_not_add },
-    }
-  }
-
-  // By the table, a proposal is always safe and no worse than its start, so the table was wrong.
-  prove if start.verdict.bands_add() { not is_sum(aim.curve, gains, tried.steps, tried.response) }
-
-  // A module that rounds its total, and not each band's part, can differ from the table by a
-  // hundredth of a dB for each band. So this aims that far inside the ceiling and the tolerances,
-  // or keeps `start` if that fails too.
-  cautious = search.improve(gains.with_margin(gains.band_count()), start.trial.steps, effort)
-  retried = Trial.run(device, cautious.steps)
-  Candidate {
-    trial: if can_replace(aim, start.trial, retried) { retried } else { start.trial },
-    verdict: :bands_do_not_add,
-  }
-}
-
-// The search will give up any amount elsewhere for a smaller miss, so its effort can run out far
-// from the best. Unless it got to the best, this searches again from the setting that's found with
-// no tolerances, and takes the better of the two.
-fn find_setting(problem: Problem, start: Candidate, effort: Effort) -> Candidate {
-  proved require start.is_sound(problem.device, problem.gains)
-  claim follows_from(problem, start, result)
-
-  // By the tolerances, it does as well as the setting of every search that it made.
-  claim every search_from(_, _, _) returned candidate {
-    candidate.trial.response.size == problem.aim.curve.size
-      and does_as_well_as(
-        problem.aim.curve,
-        result.trial.response,
-        candidate.trial.worst_miss(problem.aim.curve).units,
-        candidate.trial.worst_error(problem.aim.curve),
-      )
-  }
-
-  // Unless it's the best, one of those was the search that's made when the tolerances are blank.
-  claim if problem.aim.has_tolerances() and result.verdict != :best_possible {
-    any search_from(searched, from, spent) returned _ {
-      searched == problem.without_tolerances() and from == start and spent == effort
-    }
-  }
-
-  direct = search_from(problem, start, effort)
-  if direct.verdict == :best_possible or not problem.aim.has_tolerances() { return direct }
-
-  blank = search_from(problem.without_tolerances(), start, effort)
-  refined = search_from(problem, blank, effort)
-
-  // On a tie the first search's setting stays, so the others only change an answer to improve it.
-  better = if is_better(problem.aim.curve, refined.trial, direct.trial) { refined } else { direct }
-  Candidate { trial: better.trial, verdict: verdict.combined(direct.verdict, refined.verdict) }
-}
 
 pub fn fit(device: Device, effort: Effort) -> Fit {
   // The setting found can be dialed in, and doesn't whistle.

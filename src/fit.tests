@@ -1,4 +1,4 @@
-import ./device { Band, Curve }
+import ./device { Band, Curve, Pitch }
 import ./gains { FallingGain }
 import ./helpers {
   OddModule, RoundingModule, Sketch, band_at, crowded_device, every_setting, pitch_at,

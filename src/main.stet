@@ -4,6 +4,7 @@ import io
 import system
 import ./device { Device }
 import ./fit { Fit }
+import ./fit/start { NoSafeSetting }
 import ./gains
 import ./input
 import ./keep { Allowance }
@@ -71,12 +72,12 @@ fn read_file<T: Owned>(file: cli.File, parse: fn(Str) -> T fails input.BadInput)
 fn fit_device(device: Device, effort: Effort) -> Fit {
   fit.fit(device, effort) catch e {
     fail match e {
-      fit.NoSafeSetting { pitch, response, is_certain: true } => Failure {
+      NoSafeSetting { pitch, response, is_certain: true } => Failure {
         cause: :no_safe_setting,
         message: "no setting stays under the ceiling of {pitch.ceiling_db} dB at "
           + "{report.hertz(pitch.hz)} Hz: the lowest gives {response} dB",
       }
-      fit.NoSafeSetting { pitch, response, is_certain: false } => Failure {
+      NoSafeSetting { pitch, response, is_certain: false } => Failure {
         cause: :module_fault,
         message: "can't search, as the C module's bands don't add up and the lowest setting gives "
           + "{response} dB at {report.hertz(pitch.hz)} Hz, over the ceiling of {pitch.ceiling_db} dB",
@@ -104,7 +105,7 @@ fn run(options: Options) -> Bool {
   // It succeeds just when the report is written, and has exit code 1 just when no setting is safe.
   claim succeeds == (io.write_stdout returned _)
   claim (fails Failure { cause: :no_safe_setting, .. })
-    == (fit.fit failed fit.NoSafeSetting { is_certain: true, .. })
+    == (fit.fit failed NoSafeSetting { is_certain: true, .. })
 
   // Whichever setting is printed as the new one can be dialed in, and doesn't whistle.
   claim before report.render(shown, choice) {
