@@ -1,9 +1,9 @@
-import ./device { Band, Curve, Pitch }
-import ./gains { FallingGain }
+import ./device { Band, Curve, Decibels, Pitch, Step }
 import ./helpers {
   OddModule, RoundingModule, Sketch, band_at, crowded_device, every_setting, pitch_at,
   plain_best_score, plain_score, plenty, safe_settings, wide_device,
 }
+import ./old_module { Response }
 
 test "a small device gets its best setting, or is refused if it has none" (sketch: Sketch) {
   device = sketch.device()

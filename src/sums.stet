@@ -16,10 +16,31 @@ pub spec fn is_sum(curve: [Pitch], gains: Gains, steps: [Step], response: [Respo
 }
 
 // The setting is in range, its bands' gains add, and it's under the ceiling.
-pub spec fn is_safe_sum(device: Device, gains: Gains, steps: [Step], response: [Response]) -> Bool {
+spec fn is_safe_sum(device: Device, gains: Gains, steps: [Step], response: [Response]) -> Bool {
   within_ranges(device.bands, steps)
     and is_sum(device.curve, gains, steps, response)
     and under_ceiling(device.curve, response)
+}
+
+// No such setting has a smaller worst miss than the response `least`.
+pub spec fn is_least_miss_sum(device: Device, gains: Gains, least: [Response]) -> Bool {
+  every steps: List<Step>, response: List<Response>, miss: Int {
+    if is_safe_sum(device, gains, steps, response)
+        and misses_by_at_most(device.curve, response, miss) {
+      misses_by_at_most(device.curve, least, miss)
+    }
+  }
+}
+
+// None has a smaller worst miss than the response `best`, or the same one and a smaller worst
+// error.
+pub spec fn is_best_sum(device: Device, gains: Gains, best: [Response]) -> Bool {
+  every steps: List<Step>, response: List<Response>, miss: Int, worst: Decibels {
+    if is_safe_sum(device, gains, steps, response)
+        and does_as_well_as(device.curve, response, miss, worst) {
+      does_as_well_as(device.curve, best, miss, worst)
+    }
+  }
 }
 
 // For some setting in range, the C module gave a response that isn't that sum.

@@ -18,24 +18,23 @@ fn can_replace(device: Device, start: Trial, tried: Trial) -> Bool {
   tried.is_safe(device) and not is_better(device.curve, start, tried)
 }
 
-// What one search, or several, may make of `start`. The setting is no worse, its response is the C
-// module's, and its verdict is true.
-spec fn follows_from(problem: Problem, start: Candidate, end: Candidate) -> Bool {
-  end.is_sound(problem.device, problem.gains)
-    and can_replace(problem.aim, start.trial, end.trial)
-    and (end.trial == start.trial or was_answered(problem.device, end.trial))
-    and end.has_true_verdict(problem.aim, problem.gains)
-    and if end.verdict.bands_add() {
-      start.verdict.bands_add() and every_trial_added(problem.device, problem.gains)
-    } else {
-      not start.verdict.bands_add() or was_seen_not_to_add(problem.device, problem.gains)
-    }
+// `end` says that the bands don't add just when `start` did, or a response since has shown that.
+spec fn keeps_track_of_adding(problem: Problem, start: Candidate, end: Candidate) -> Bool {
+  if end.verdict.bands_add() {
+    start.verdict.bands_add() and every_trial_added(problem.device, problem.gains)
+  } else {
+    not start.verdict.bands_add() or was_seen_not_to_add(problem.device, problem.gains)
+  }
 }
 
 // Has the C module check what the search proposes from `start`.
 fn search_from(problem: Problem, start: Candidate, effort: Effort) -> Candidate {
   proved require start.is_sound(problem.device, problem.gains)
-  claim follows_from(problem, start, result)
+  claim result.is_sound(problem.device, problem.gains)
+  claim result.has_true_verdict(problem.aim, problem.gains)
+  claim can_replace(problem.aim, start.trial, result.trial)
+  claim result.trial == start.trial or was_answered(problem.device, result.trial)
+  claim keeps_track_of_adding(problem, start, result)
 
   (device, aim, gains) = (problem.device, problem.aim, problem.gains)
   proposal = search.improve(gains, start.trial.steps, effort)
@@ -81,7 +80,11 @@ fn search_from(problem: Problem, start: Candidate, effort: Effort) -> Candidate 
 // no tolerances, and takes the better of the two.
 pub fn find_setting(problem: Problem, start: Candidate, effort: Effort) -> Candidate {
   proved require start.is_sound(problem.device, problem.gains)
-  claim follows_from(problem, start, result)
+  claim result.is_sound(problem.device, problem.gains)
+  claim result.has_true_verdict(problem.aim, problem.gains)
+  claim can_replace(problem.aim, start.trial, result.trial)
+  claim result.trial == start.trial or was_answered(problem.device, result.trial)
+  claim keeps_track_of_adding(problem, start, result)
 
   // By the tolerances, it does as well as the setting of every search that it made.
   claim every search_from(_, _, _) returned candidate {

@@ -17,6 +17,7 @@ pub data NoSafeSetting { pitch: Pitch, response: Response, is_certain: Bool }
 pub fn safe_start(device: Device, gains: Gains, old_setting: Trial) -> Candidate {
   proved require gains.describes(device), old_setting.response.size == device.curve.size
   spec old_added = matches_table(device, gains, old_setting)
+  claim if succeeds { result.is_sound(device, gains) }
   claim if succeeds and result.verdict.bands_add() {
     old_added and every_trial_added(device, gains)
   }
