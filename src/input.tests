@@ -189,6 +189,27 @@ test "a stray quote that holds no line break is refused as what it is" {
     .starts_with("an unquoted cell contains a quote, on line 2")
 }
 
+// From the most urgent to the least, each as a row of a curve that has a heading with "tol" in it.
+table Flaw    | row: Str             | message: Str {
+  line_break  | "1,0,0,9,\"a\nb\"\n" | "a cell has a line break in it"
+  stray_quote | "1,0,0,9,2\" tube\n" | "an unquoted cell contains a quote"
+  bad_value   | "1,x,0,9,\n"         | "base_db: must be a number"
+  bad_heading | "1,0,0,9,\n"         | "tol: a column of tolerances must be named"
+  no_target   | "1,0,,9,\n"          | "tol: a column of tolerances must be named"
+}
+
+test "of a file's flaws, the most urgent is reported, wherever it is" {
+  (first, second) = (each(Flaw.all), each(Flaw.all))
+  most_urgent = if Int(first) < Int(second) { first } else { second }
+  text = "hz,base_db,target_db,ceiling_db,tol\n" + first.row + second.row
+  expect curve_problem(text).starts_with(most_urgent.message)
+}
+
+test "a file with the wrong separator isn't blamed on its tolerance heading" {
+  expect curve_problem("hz;base_db;target_db;ceiling_db;tolerance_db\n1;0;0;9;1\n")
+    .starts_with("hz: there's no column with this name")
+}
+
 // A number of up to four decimal places, and a way to write it with an exponent.
 data Spelling {
   digits: Int where -30_000 <= it <= 30_000,
