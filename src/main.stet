@@ -10,6 +10,7 @@ import ./input
 import ./keep { Allowance }
 import ./report
 import ./search { Effort }
+import ./sheet { BadInput }
 import ./trial { misses_by_at_most, under_ceiling, within_ranges }
 
 // Everything is printed by io.write_stdout, which says if it fails. cli only prints if it's left to
@@ -59,7 +60,7 @@ const missed_exit_code: u8 = 5
 
 type Failure { cause: Cause, message: Text }
 
-fn read_file<T: Owned>(file: cli.File, parse: fn(Str) -> T fails input.BadInput) -> T {
+fn read_file<T: Owned>(file: cli.File, parse: fn(Str) -> T fails BadInput) -> T {
   text = io.read_text(file.path()) catch e {
     fail Failure { cause: :bad_input, message: e.unquoted() }
   }
