@@ -1,63 +1,27 @@
 // Lays out what the command prints.
 import unicode
-import ./device { Band, Decibels, Device, Hertz, Pitch, Step }
+import ./device { Decibels, Device, Hertz, Pitch }
 import ./keep { Choice }
-import ./old_module { Response }
-import ./trial { Trial, misses_by_at_most, misses_by_more, under_ceiling, within_ranges }
+import ./report/terms {
+  error_text, level_text, remarks_text, shows_bands, shows_level, shows_pitch, shows_pitches,
+}
+import ./trial { Trial, misses_by_at_most, under_ceiling, within_ranges }
 import ./verdict { Verdict }
 
+pub fn render(device: Device, choice: Choice) -> Text {
+  claim result
+    == settings_table(device, choice.fitted.old_setting, choice.new_setting())
+      + "\n"
+      + errors_table(device, choice.fitted.old_setting, choice.new_setting())
+      + "\n"
+      + summary(device, choice)
+
+  settings = settings_table(device, choice.fitted.old_setting, choice.new_setting())
+  errors = errors_table(device, choice.fitted.old_setting, choice.new_setting())
+  [settings, errors, summary(device, choice)].join("\n")
+}
+
 pub fn hertz(hz: Hertz) -> Text { hz.text().without_trailing_zeros() }
-
-// So many hundredths of a dB, written with two decimal places.
-spec fn level_text(units: Int) -> [u8] { fixed_point_text(units, 2) }
-
-spec fn error_text(units: Int) -> [u8] {
-  if units > 0 { "+" + level_text(units) } else { level_text(units) }
-}
-
-spec fn shows_level(cell: Text, level: Decibels?) -> Bool {
-  if level is some(known) { cell == level_text(known.units) } else { cell == "-" }
-}
-
-spec fn shows_error(cell: Text, pitch: Pitch, gain: Response) -> Bool {
-  target = pitch.target_db else return cell == "-"
-  cell == error_text(gain.units - target.units)
-}
-
-spec fn shows_band(row: [Text], band: Band, old_step: Step, new_step: Step) -> Bool {
-  row.size == 6
-    and row[0] == band.name
-    and parsed_int(row[4]) == old_step
-    and parsed_int(row[5]) == new_step
-}
-
-// The remarks that end a pitch's row.
-spec fn remarks_text(pitch: Pitch, old_gain: Response, new_gain: Response) -> [u8] {
-  remarks = (if old_gain > pitch.ceiling_db { ", old whistles" } else { "" })
-    + (if misses_by_more(pitch, old_gain, 0) { ", old misses" } else { "" })
-    + (if misses_by_more(pitch, new_gain, 0) { ", new misses" } else { "" })
-  if remarks.size == 0 { remarks } else { remarks[2..] }
-}
-
-spec fn shows_pitch(
-  row: [Text],
-  pitch: Pitch,
-  has_tolerances: Bool,
-  old_gain: Response,
-  new_gain: Response,
-) -> Bool {
-  ceiling_at = if has_tolerances { 3 } else { 2 }
-  remarks = remarks_text(pitch, old_gain, new_gain)
-  row.size == ceiling_at + (if remarks.size == 0 { 5 } else { 6 })
-    and shows_level(row[1], pitch.target_db)
-    and (if has_tolerances { shows_level(row[2], pitch.tolerance_db) })
-    and row[ceiling_at] == level_text(pitch.ceiling_db.units)
-    and row[ceiling_at + 1] == level_text(old_gain.units)
-    and shows_error(row[ceiling_at + 2], pitch, old_gain)
-    and row[ceiling_at + 3] == level_text(new_gain.units)
-    and shows_error(row[ceiling_at + 4], pitch, new_gain)
-    and if remarks.size > 0 { row[ceiling_at + 5] == remarks }
-}
 
 fn level_cell(level: Decibels?) -> Text {
   claim shows_level(result, level)
@@ -73,11 +37,7 @@ fn error_cell(error: Decibels?) -> Text {
 
 fn settings_table(device: Device, old_setting: Trial, new_setting: Trial) -> Text {
   claim any unicode.format_table(rows, _) returned text {
-    text == result and rows.size == 1 + device.bands.size and every i, band in device.bands {
-      old_setting.steps.get(i) is some(old_step)
-        and new_setting.steps.get(i) is some(new_step)
-        and shows_band(rows[1 + i], band, old_step, new_step)
-    }
+    text == result and shows_bands(rows, device.bands, old_setting, new_setting)
   }
 
   var rows: List<List<Text>> = [["band", "center Hz", "dB/step", "range", "old step", "new step"]]
@@ -151,11 +111,7 @@ fn pitch_row(
 
 fn errors_table(device: Device, old_setting: Trial, new_setting: Trial) -> Text {
   claim any unicode.format_table(rows, _) returned text {
-    text == result and rows.size == 1 + device.curve.size and every at, pitch in device.curve {
-      old_setting.response.get(at) is some(old_gain)
-        and new_setting.response.get(at) is some(new_gain)
-        and shows_pitch(rows[1 + at], pitch, device.has_tolerances(), old_gain, new_gain)
-    }
+    text == result and shows_pitches(rows, device, old_setting, new_setting)
   }
 
   has_tolerances = device.has_tolerances()
@@ -302,17 +258,4 @@ fn summary(device: Device, choice: Choice) -> Text {
   "Old worst error: {choice.fitted.old_setting.worst_error(device.curve)} dB{flaw}\n"
     + "New worst error: {choice.new_setting().worst_error(device.curve)} dB ({remark})\n"
     + tolerances_line(device, choice)
-}
-
-pub fn render(device: Device, choice: Choice) -> Text {
-  claim result
-    == settings_table(device, choice.fitted.old_setting, choice.new_setting())
-      + "\n"
-      + errors_table(device, choice.fitted.old_setting, choice.new_setting())
-      + "\n"
-      + summary(device, choice)
-
-  settings = settings_table(device, choice.fitted.old_setting, choice.new_setting())
-  errors = errors_table(device, choice.fitted.old_setting, choice.new_setting())
-  [settings, errors, summary(device, choice)].join("\n")
 }
