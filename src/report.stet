@@ -2,11 +2,11 @@
 import unicode
 import ./device { Decibels, Device, Hertz, Pitch }
 import ./keep { Choice }
+import ./report/summary { new_error_line, old_error_line, tolerances_line }
 import ./report/terms {
-  error_text, level_text, remarks_text, shows_bands, shows_level, shows_pitch, shows_pitches,
+  error_text, remarks_text, shows_bands, shows_level, shows_pitch, shows_pitches,
 }
-import ./trial { Trial, misses_by_at_most, under_ceiling, within_ranges }
-import ./verdict { Verdict }
+import ./trial { Trial }
 
 pub fn render(device: Device, choice: Choice) -> Text {
   claim result
@@ -14,11 +14,16 @@ pub fn render(device: Device, choice: Choice) -> Text {
       + "\n"
       + errors_table(device, choice.fitted.old_setting, choice.new_setting())
       + "\n"
-      + summary(device, choice)
+      + old_error_line(device, choice.fitted.old_setting)
+      + new_error_line(device, choice)
+      + tolerances_line(device, choice)
 
   settings = settings_table(device, choice.fitted.old_setting, choice.new_setting())
   errors = errors_table(device, choice.fitted.old_setting, choice.new_setting())
-  [settings, errors, summary(device, choice)].join("\n")
+  summary = old_error_line(device, choice.fitted.old_setting)
+    + new_error_line(device, choice)
+    + tolerances_line(device, choice)
+  [settings, errors, summary].join("\n")
 }
 
 pub fn hertz(hz: Hertz) -> Text { hz.text().without_trailing_zeros() }
@@ -138,124 +143,4 @@ fn errors_table(device: Device, old_setting: Trial, new_setting: Trial) -> Text 
   }
 
   unicode.format_table(rows, List.filled(headings.size, unicode.Align.right))
-}
-
-const least_found = "the least found: a larger --effort may find less"
-
-const maybe_not_least =
-  "maybe not the least: the C module's bands don't add up as the search expects"
-
-// With tolerances, a smaller worst error may be had by missing them further.
-table words_on_error(verdict: Verdict, has_tolerances: Bool) -> Str {
-  :best_possible            | false => "the least possible"
-  :best_possible            | true  => "the least possible for these tolerances"
-  :least_miss or :unsettled | _     => least_found
-  :bands_do_not_add         | _     => maybe_not_least
-}
-
-claim words_on_error(:best_possible, false) == "the least possible"
-claim words_on_error(:best_possible, true) == "the least possible for these tolerances"
-
-claim every verdict: Verdict, has_tolerances: Bool {
-  words = words_on_error(verdict, has_tolerances)
-  words.contains("the least possible") == (verdict == :best_possible)
-    and words.contains("don't add up") == (verdict == :bands_do_not_add)
-}
-
-table words_on_miss(verdict: Verdict) -> Str {
-  :best_possible or :least_miss => "the least possible"
-  :unsettled                    => least_found
-  :bands_do_not_add             => maybe_not_least
-}
-
-claim every verdict: Verdict {
-  words = words_on_miss(verdict)
-  (words == "the least possible") == verdict.has_least_miss()
-    and words.contains("don't add up") == (verdict == :bands_do_not_add)
-}
-
-fn describe_flaw(device: Device, trial: Trial) -> Text {
-  claim (result == "")
-    == (within_ranges(device.bands, trial.steps)
-      and under_ceiling(device.curve, trial.response)
-      and misses_by_at_most(device.curve, trial.response, 0))
-
-  if not trial.is_in_range(device.bands) {
-    " (not valid: a step is out of range)"
-  } else if trial.first_whistle(device.curve) is not none {
-    " (not valid: it passes the ceiling)"
-  } else if trial.worst_miss(device.curve) > 0 {
-    " (not valid: it misses a tolerance)"
-  } else {
-    ""
-  }
-}
-
-// The search's verdict isn't about a kept old setting, whose worst error may be larger.
-fn new_error_remark(device: Device, choice: Choice) -> Text {
-  claim if result.contains("old setting kept") {
-    choice.new_setting().steps == choice.fitted.old_setting.steps
-  }
-
-  claim if choice.is_old_kept {
-    result
-      == "old setting kept: the search found "
-        + level_text(choice.fitted.found_setting.worst_error(device.curve).units)
-        + " dB"
-  } else {
-    result == words_on_error(choice.fitted.verdict, device.has_tolerances())
-  }
-
-  if choice.is_old_kept {
-    "old setting kept: the search found {choice.fitted.found_setting.worst_error(device.curve)} dB"
-  } else {
-    words_on_error(choice.fitted.verdict, device.has_tolerances())
-  }
-}
-
-fn tolerances_line(device: Device, choice: Choice) -> Text {
-  claim (result == "") == not device.has_tolerances()
-  claim (result == "Tolerances: met\n")
-    == (device.has_tolerances()
-      and misses_by_at_most(device.curve, choice.new_setting().response, 0))
-  claim if not misses_by_at_most(device.curve, choice.new_setting().response, 0) {
-    result
-      == "Tolerances: missed by "
-        + level_text(choice.new_setting().worst_miss(device.curve).units)
-        + " dB ("
-        + words_on_miss(choice.fitted.verdict)
-        + ")\n"
-  }
-
-  miss = choice.new_setting().worst_miss(device.curve)
-  if miss > 0 {
-    "Tolerances: missed by {miss} dB ({words_on_miss(choice.fitted.verdict)})\n"
-  } else if device.has_tolerances() {
-    "Tolerances: met\n"
-  } else {
-    ""
-  }
-}
-
-fn summary(device: Device, choice: Choice) -> Text {
-  // Each line has its own setting's worst error, which `worst_error` claims is the furthest off.
-  spec old_worst = level_text(choice.fitted.old_setting.worst_error(device.curve).units)
-  spec new_worst = level_text(choice.new_setting().worst_error(device.curve).units)
-  claim result
-    == "Old worst error: "
-      + old_worst
-      + " dB"
-      + describe_flaw(device, choice.fitted.old_setting)
-      + "\nNew worst error: "
-      + new_worst
-      + " dB ("
-      + new_error_remark(device, choice)
-      + ")\n"
-      + tolerances_line(device, choice)
-
-  flaw = describe_flaw(device, choice.fitted.old_setting)
-  remark = new_error_remark(device, choice)
-  "Old worst error: {choice.fitted.old_setting.worst_error(device.curve)} dB{flaw}\n"
-    + "New worst error: {choice.new_setting().worst_error(device.curve)} dB ({remark})\n"
-    + tolerances_line(device, choice)
 }
